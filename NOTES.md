@@ -1,0 +1,20 @@
+# Notes
+
+## Open questions
+- **What if the prices reward giving fruit away?** The least giveaway of all comes from packing
+  nothing, so "as little as practical" is taken to mean the boundaries that earn the most at the
+  tray prices. With one price and one promised weight, that is the most trays from the crop. If a
+  lighter size pays more for each fruit, heavy fruit goes to it as far as its range permits.
+- **Which scale weighed the sample?** It's taken to be an accurate one, so the grader's error is
+  added to the sample's spread. That error is taken to be a standard deviation in grams, with no bias.
+- **What risk is permitted, and how few fruit are too few?** The spec gives no numbers. They are
+  options, which default to 1% of each size's trays and to fewer than 30 fruit.
+- **Does fruit lose weight before it's sold?** No loss is allowed for. Add it to the promised weight.
+
+## Rules that must always hold
+1. My boundaries are whole grams, and each is higher than the one before.
+2. Whatever the scale reads, the fruit goes to exactly one size or to rejects.
+3. I'm never told to pack a size whose estimated risk of light trays is above what I permit.
+4. No size takes readings outside its permitted range.
+5. A size with too few sampled fruit is marked as uncertain.
+6. No other boundaries that keep these rules would be expected to earn me more.
