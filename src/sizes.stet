@@ -1,0 +1,54 @@
+// The sizes of tray that the exporter sells.
+import csv
+import ./sheet { Invalid }
+import ./weights { Band, Boundary }
+
+pub type Money = Decimal(2)
+pub type Price = Money where 0 < it <= 1_000_000_000
+pub type Name = Text where not it.is_empty(), "can't be blank"
+pub type FruitPerTray = Int where 1 <= it <= 10_000
+pub type TrayGrams = Int where it >= 1
+
+pub data TraySize {
+  name: Name,
+  count: FruitPerTray,
+  promised_grams: TrayGrams,
+  permitted: Band,
+  price: Price,
+}
+
+data Row {
+  size: Name,
+  count: FruitPerTray,
+  promised_g: TrayGrams,
+  from_g: Boundary,
+  below_g: Boundary,
+  price: Price,
+} where from_g < below_g, "from_g must be less than below_g"
+
+Row is csv.Csv
+
+// Returns the sizes from the lightest fruit to the heaviest, whatever the order of the rows.
+pub fn parse(text: Str) -> List<TraySize> {
+  var sizes = List<TraySize>(), names = Set<Text>()
+  for row in sheet.rows<Row>(text) {
+    if names.has(row.size) { fail Invalid { message: "size {row.size} is listed twice" } }
+    names.add(row.size)
+    sizes.push(TraySize {
+      name: row.size,
+      count: row.count,
+      promised_grams: row.promised_g,
+      permitted: Band { from: row.from_g, below: row.below_g },
+      price: row.price,
+    })
+  }
+
+  if sizes.is_empty() { fail Invalid { message: "no sizes are listed" } }
+  sizes.sorted_by(size => (size.ideal_grams(), size.permitted.from, size.name[..]))
+}
+
+// The permitted fruit weight that comes nearest to filling a tray exactly. Ranges alone can't put
+// sizes in order, since one may lie inside another.
+fn TraySize.ideal_grams(self) -> F64 {
+  (F64(@promised_grams) / F64(@count)).clamp(F64(@permitted.from), F64(@permitted.below))
+}

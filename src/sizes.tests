@@ -1,0 +1,35 @@
+const header = "size,count,promised_g,from_g,below_g,price\n"
+
+fn names(rows: Str) -> Text { parse(header + rows).map(size => size.name).join(" ") }
+
+fn refusal(rows: Str) -> Text {
+  _ = parse(header + rows) catch e { return e.message }
+  "accepted"
+}
+
+test "a row becomes a size" {
+  permitted = Band { from: 90, below: 108 }
+  expect parse(header + "Small, 36, 3550, 90, 108, 9.6\r\n")
+    == [TraySize { name: "Small", count: 36, promised_grams: 3550, permitted, price: 9.60 }]
+}
+
+test "sizes are ordered by the fruit that they need" {
+  expect names("big,30,3600,110,130,9\nsmall,36,3600,90,115,9\n") == "small big"
+  expect names("big,30,3600,50,200,9\nsmall,36,3600,90,115,9\n") == "small big"
+}
+
+test "a token promise doesn't put a size ahead of a lighter range" {
+  expect names("big,30,1,115,130,9\nsmall,36,3600,90,115,9\n") == "small big"
+}
+
+test "mistakes are refused" {
+  expect refusal("") == "no sizes are listed"
+  expect refusal("a,36,3600,90,115,9\na,30,3600,110,130,9\n") == "size a is listed twice"
+  expect refusal("a,36,3600,90,90,9\n").contains("from_g must be less than below_g")
+  expect refusal("a,36,3600,90.5,115,9\n").contains("from_g")
+  expect refusal("a,36,3600,90,1001,9\n").contains("below_g")
+  expect refusal("a,0,3600,90,115,9\n").contains("count")
+  expect refusal("a,36,0,90,115,9\n").contains("promised_g")
+  expect refusal("a,36,3600,90,115,0\n").contains("price")
+  expect refusal(",36,3600,90,115,9\n").contains("size")
+}

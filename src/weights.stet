@@ -1,0 +1,13 @@
+// Weights, and the bands of scale readings that a grader sorts by.
+
+// This is several times the heaviest kiwifruit, so anything heavier is a typing mistake.
+pub const max_grams = 1000
+
+pub type Boundary = Int where 1 <= it <= max_grams
+
+// The readings of at least `from` grams, and less than `below`.
+pub data Band { from: Boundary, below: Boundary } where from < below
+
+pub Band is Shown {
+  fn text(self) -> Text { "{@from} to under {@below} g" }
+}

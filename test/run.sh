@@ -1,0 +1,7 @@
+#!/bin/sh
+# Runs the built program, $PROGRAM, in an empty folder.
+set -eu
+
+printf 'size,count,promised_g,from_g,below_g,price\n36,36,3600,90,110,10\n' > sizes.csv
+"$PROGRAM" --sizes sizes.csv > out
+grep -q '90 to under 110 g' out
