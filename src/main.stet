@@ -2,16 +2,18 @@
 import cli
 import io
 import system
+import ./sample
 import ./sheet
 import ./sizes
 
 // Sets a kiwifruit grader's weight boundaries.
 data Options {
+  sample: cli.File,  // a CSV file of sampled fruit, with the column weight_g
   // a CSV file with the columns size, count, promised_g, from_g, below_g and price
   sizes: cli.File,
 }
 
-Options is cli.Cli { sizes as "--sizes FILE" }
+Options is cli.Cli { sample as "--sample FILE", sizes as "--sizes FILE" }
 
 const bad_input: u8 = 2
 const output_lost: u8 = 3
@@ -29,8 +31,10 @@ fn load<T: Owned>(file: cli.File, parse: fn(Str) -> T fails sheet.Invalid) -> T 
 }
 
 fn run(options: Options) {
+  fruit = load(options.sample, sample.parse)
   tray_sizes = load(options.sizes, sizes.parse)
-  io.write_stdout(tray_sizes.map(size => "{size.name}: {size.permitted}\n").join("")) catch e {
+  lines = tray_sizes.map(size => "{size.name}: {fruit.count_in(size.permitted)} sampled\n")
+  io.write_stdout(lines.join("")) catch e {
     fail Failure { exit_code: output_lost, message: "the report is incomplete: {e}" }
   }
 }

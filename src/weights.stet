@@ -3,6 +3,7 @@
 // This is several times the heaviest kiwifruit, so anything heavier is a typing mistake.
 pub const max_grams = 1000
 
+pub type FruitGrams = F64 where 0.0 < it <= F64(max_grams), "must be above 0 and at most 1000"
 pub type Boundary = Int where 1 <= it <= max_grams
 
 // The readings of at least `from` grams, and less than `below`.
@@ -11,3 +12,5 @@ pub data Band { from: Boundary, below: Boundary } where from < below
 pub Band is Shown {
   fn text(self) -> Text { "{@from} to under {@below} g" }
 }
+
+pub fn Band.holds(self, grams: F64) -> Bool { F64(@from) <= grams < F64(@below) }
