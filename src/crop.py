@@ -1,0 +1,94 @@
+"""The Python side of crop.stet.
+
+Crops are often skewed, or blended from several orchards, so one bell curve isn't fitted to the
+whole sample. Each sampled fruit stands for a narrow normal distribution of true weights (a kernel
+density estimate), and the grader reads a true weight plus a normal error.
+"""
+from __future__ import annotations
+
+import math
+from collections import Counter
+from decimal import Decimal
+from itertools import accumulate, pairwise
+from statistics import NormalDist, quantiles
+
+from stet import Band, Estimate
+
+MAX_GRAMS = 1000  # max_grams in weights.stet
+WHOLE_CROP = 1_000_000_000  # whole_crop in crop.stet
+LEAST_SHARE = 1e-6  # Below this, float rounding would swamp a band's variance.
+LEAST_BANDWIDTH = 0.5  # Weights that were recorded in whole grams mustn't look like spikes.
+REACH = 9  # A float can't tell what lies beyond this many standard deviations from nothing.
+
+
+def smooth(weights: list[float]) -> list[tuple[NormalDist, float]]:
+    """Returns the distributions that make up the crop, each with its share of the fruit."""
+    overall = NormalDist.from_samples(weights)
+    lower, _, upper = quantiles(weights)
+
+    # Silverman's rule of thumb, in which the quartiles keep an outlier from blurring the rest.
+    spread = min(overall.stdev, (upper - lower) / 1.34)
+    bandwidth = max(0.9 * spread * len(weights) ** -0.2, LEAST_BANDWIDTH)
+
+    # Smoothing adds variance, so the centres move toward the mean by enough to take it out again.
+    shrink = math.sqrt(1 - (bandwidth / overall.stdev) ** 2) if overall.stdev > bandwidth else 0
+
+    # Grouping by tenths of a gram bounds the work that follows, however large the sample is.
+    tally = Counter(round(weight, 1) for weight in weights)
+    return [
+        (NormalDist(overall.mean + shrink * (weight - overall.mean), bandwidth), n / len(weights))
+        for weight, n in sorted(tally.items())
+    ]
+
+
+def moments_below(fruit: NormalDist, reading: NormalDist, grams: int) -> tuple[float, float, float]:
+    """Integrates 1, the true weight and its square, over the fruit that read less than `grams`."""
+    share = reading.cdf(grams)
+    offset = -fruit.variance * reading.pdf(grams)
+    squared_offset = fruit.variance * (share + offset * (grams - fruit.mean) / reading.variance)
+    return (
+        share,
+        fruit.mean * share + offset,
+        fruit.mean**2 * share + 2 * fruit.mean * offset + squared_offset,
+    )
+
+
+class Crop:
+    def __init__(self, shares: list[float], weights: list[float], squares: list[float]):
+        """Each list has one of the whole crop's `moments_below`, for every whole gram."""
+        self.shares, self.weights, self.squares = shares, weights, squares
+
+    @staticmethod
+    def fit(weights: list[float], scale_error: float) -> Crop:
+        steps = [[0.0] * (MAX_GRAMS + 1) for _ in range(3)]
+        for fruit, share in smooth(weights):
+            reading = fruit + NormalDist(0, scale_error)
+            first = max(math.floor(reading.mean - REACH * reading.stdev), 0)
+            last = min(math.ceil(reading.mean + REACH * reading.stdev), MAX_GRAMS)
+            moments = [moments_below(fruit, reading, grams) for grams in range(first, last + 1)]
+            for grams, (befores, afters) in enumerate(pairwise(moments), first + 1):
+                for step, before, after in zip(steps, befores, afters):
+                    step[grams] += share * (after - before)
+        return Crop(*(list(accumulate(step)) for step in steps))
+
+    def estimate(self, band: Band, count: int, promised_grams: int) -> Estimate | None:
+        low, high = band.from_, band.below
+        share = self.shares[high] - self.shares[low]
+        if share < LEAST_SHARE:
+            return None
+
+        mean = (self.weights[high] - self.weights[low]) / share
+        variance = (self.squares[high] - self.squares[low]) / share - mean**2
+
+        # A tray adds up many independent fruit, so its weight is close to normal.
+        excess = NormalDist(count * mean - promised_grams, math.sqrt(count * variance))
+        risk = excess.cdf(0)
+
+        # A light tray counts as giving away nothing. It doesn't make up for a heavy one.
+        surplus = excess.mean * (1 - risk) + excess.variance * excess.pdf(0)
+        return Estimate(
+            # Rounding at the boundaries makes the shares of neighbouring bands add up exactly.
+            share=round(self.shares[high] * WHOLE_CROP) - round(self.shares[low] * WHOLE_CROP),
+            light_risk=Decimal(math.ceil(risk * 10_000)).scaleb(-2),
+            surplus_mg=round(surplus * 1000),
+        )

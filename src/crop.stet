@@ -1,0 +1,30 @@
+// Estimates what a band of scale readings would put in a tray. crop.py answers the port, using
+// Python's statistics.NormalDist.
+import ./sizes { FruitPerTray, TrayGrams }
+import ./weights { Band, FruitGrams, max_grams }
+
+// The standard deviation of the grader's readings of one fruit, in grams.
+pub type ScaleError = F64 where 0.0 <= it <= F64(max_grams), "must be 0 to 1000"
+
+pub const whole_crop = 1_000_000_000
+pub type Share = Int where 1 <= it <= whole_crop
+
+pub type Percent = Decimal(2)
+pub type Risk = Percent where 0 <= it <= 100
+
+pub data Estimate {
+  share: Share,      // the fruit that the band takes, out of `whole_crop`
+  light_risk: Risk,  // rounded up, so that rounding can't bring it within a limit
+  surplus_mg: Size,  // what the average tray holds above its promised weight
+}
+
+// How the crop's true weights are spread over the grader's readings.
+pub foreign type Crop
+
+pub port Crops {
+  Crop.fit(weights: [FruitGrams], scale_error: ScaleError) -> Crop
+
+  // Returns none if the band takes less than one fruit in a million.
+  Crop.estimate(self, band: Band, count: FruitPerTray, promised_grams: TrayGrams) readonly
+    -> Estimate?
+}

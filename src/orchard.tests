@@ -1,0 +1,20 @@
+// Made-up crops for the tests.
+import math { tau }
+import random
+
+// Draws from the standard normal distribution, by the Box-Muller method.
+pub fn normal(edit rng: random.Rng) -> F64 {
+  radius = (-2.0 * (1.0 - rng.float()).ln()).sqrt()
+  radius * (tau * rng.float()).cos()
+}
+
+pub type Orchard = bell | skewed | blended
+
+pub fn Orchard.pick(self, edit rng: random.Rng) -> F64 {
+  z = normal(edit rng)
+  match self {
+    :bell => 105.0 + 15.0 * z
+    :skewed => 100.0 * (0.25 * z).exp()
+    :blended => if rng.below(3) == 0 { 85.0 + 8.0 * z } else { 125.0 + 10.0 * z }
+  }
+}
