@@ -1,0 +1,74 @@
+// Chooses the bands that are worth the most together, from each size's candidates.
+import ./crop { Estimate }
+import ./weights { Band, max_grams }
+
+// A band that one size could be given. `value` and `giveaway` can be in any units.
+pub data Candidate { band: Band, estimate: Estimate, value: i128, giveaway: i128 }
+
+// What one size is given, or none if it isn't packed.
+pub type Pick = Candidate?
+
+// Each size has at most one of its own candidates, and lies below all the sizes after it.
+pub spec fn is_plan(picks: [Pick], candidates: [List<Candidate>]) -> Bool {
+  picks.size == candidates.size
+    and (every i in 0..picks.size {
+      if picks[i] is some(pick) { candidates[i].has(pick) }
+    })
+    and every j in 0..picks.size {
+      if picks[j] is some(pick) { is_below(picks[..j], pick.band.from) }
+    }
+}
+
+pub spec fn is_below(picks: [Pick], grams: Int) -> Bool {
+  every i in 0..picks.size {
+    if picks[i] is some(pick) { pick.band.below <= grams }
+  }
+}
+
+pub spec fn total_value(picks: [Pick]) -> Int { picks.sum(pick => pick?.value else 0) }
+
+// `candidates` has a list for each size, from the lightest size to the heaviest.
+pub fn best_plan(candidates: [List<Candidate>]) -> List<Pick> {
+  // best[grams] is the best plan for the sizes so far that only takes readings below `grams`.
+  var best = List.filled(max_grams + 1, Draft {})
+  for of_size in candidates { best = with_next_size(best, of_size) }
+  best[max_grams].picks
+}
+
+// A plan for the lightest few sizes, with its totals.
+type Draft { picks: List<Pick> = [], value: i128 = 0, giveaway: i128 = 0, boundary_sum: Int = 0 }
+
+// Where plans earn and give away the same, they differ in weights at which no fruit is expected.
+// The higher boundaries win, since a stray fruit then makes its tray heavy and not light.
+fn Draft.beats(self, other: Draft) -> Bool {
+  if @value != other.value { return @value > other.value }
+  if @giveaway != other.giveaway { return @giveaway < other.giveaway }
+  @boundary_sum > other.boundary_sum
+}
+
+fn Draft.followed_by(self, pick: Pick) -> Draft {
+  var next = self
+  next.picks.push(pick)
+  if pick is some(candidate) {
+    next.value += candidate.value
+    next.giveaway += candidate.giveaway
+    next.boundary_sum += candidate.band.from + candidate.band.below
+  }
+
+  next
+}
+
+fn with_next_size(best: [Draft], candidates: [Candidate]) -> List<Draft> {
+  var next = best.map(draft => draft.followed_by(none))
+  for candidate in candidates {
+    draft = best[candidate.band.from].followed_by(candidate)
+    if draft.beats(next[candidate.band.below]) { next[candidate.band.below] = draft }
+  }
+
+  // A plan that fits below one weight also fits below the next.
+  for grams in 1..next.size {
+    if next[grams - 1].beats(next[grams]) { next[grams] = next[grams - 1] }
+  }
+
+  next
+}
