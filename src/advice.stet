@@ -1,0 +1,77 @@
+// Decides which sizes to pack, and from which readings.
+import ./crop { Crop, Estimate, Percent, Risk, ScaleError }
+import ./sample { Sample }
+import ./search { Candidate, Pick }
+import ./sizes { TraySize }
+import ./weights { Band }
+
+pub type RiskLimit = Percent where 0 < it < 100
+
+pub data Policy { max_risk: RiskLimit, min_sampled: Size }
+
+pub type Verdict = pack(Band, Estimate) | skip(Reason)
+pub type Reason = no_fruit | too_risky(least: Risk) | others_earn_more
+
+pub data SizeAdvice { size: TraySize, verdict: Verdict, sampled: Size, is_uncertain: Bool }
+
+pub type Advice { pub readonly policy: Policy, pub readonly sizes: List<SizeAdvice> }
+
+// `sizes` go from the lightest to the heaviest.
+pub fn advise(
+  sample: Sample,
+  scale_error: ScaleError,
+  sizes: [TraySize],
+  policy: Policy,
+) -> Advice {
+  crop = Crop.fit(sample.weights, scale_error)
+  var candidates = List<List<Candidate>>(), least_risks = List<Risk?>()
+  for size in sizes {
+    (safe, least_risk) = survey(crop, size, policy.max_risk)
+    candidates.push(safe)
+    least_risks.push(least_risk)
+  }
+
+  picks = search.best_plan(candidates)
+  advised = List.filled_by(sizes.size, i => {
+    with_evidence(sizes[i], verdict_for(picks[i], least_risks[i], policy), sample, policy)
+  })
+
+  Advice { policy, sizes: advised }
+}
+
+// Estimates every band that the size permits. Returns those that are safe enough, and the least
+// risk of any, which is none if no band has fruit.
+fn survey(crop: Crop, size: TraySize, max_risk: RiskLimit) -> (List<Candidate>, Risk?) {
+  var safe = List<Candidate>(), least_risk: Risk? = none
+  for from in size.permitted.from..size.permitted.below {
+    for below in from + 1..=size.permitted.below {
+      band = Band { from, below }
+      estimate = crop.estimate(band, size.count, size.promised_grams) else continue
+      least_risk = min(least_risk else 100, estimate.light_risk)
+      if estimate.light_risk <= max_risk { safe.push(candidate(size, band, estimate)) }
+    }
+  }
+
+  (safe, least_risk)
+}
+
+// A fruit's price is kept to this fraction of a cent. It's rounded before it's multiplied, so that
+// sizes which pay the same for a fruit tie exactly, and the giveaway decides between them.
+const price_precision = 1_000_000_000
+
+fn candidate(size: TraySize, band: Band, estimate: Estimate) -> Candidate {
+  fruit_price = i128(size.price.units) * price_precision / size.count
+  giveaway = i128(estimate.surplus_mg) * estimate.share / size.count
+  Candidate { band, estimate, value: fruit_price * estimate.share, giveaway }
+}
+
+fn verdict_for(pick: Pick, least_risk: Risk?, policy: Policy) -> Verdict {
+  if pick is some(chosen) { return :pack(chosen.band, chosen.estimate) }
+  least = least_risk else return :skip(:no_fruit)
+  :skip(if least > policy.max_risk { :too_risky(least) } else { :others_earn_more })
+}
+
+fn with_evidence(size: TraySize, verdict: Verdict, sample: Sample, policy: Policy) -> SizeAdvice {
+  sampled = sample.count_in(if verdict is :pack(band, _) { band } else { size.permitted })
+  SizeAdvice { size, verdict, sampled, is_uncertain: sampled < policy.min_sampled }
+}

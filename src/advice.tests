@@ -1,0 +1,96 @@
+import ./sizes
+
+const usual = Policy { max_risk: 1, min_sampled: 30 }
+
+// Has three fruit in each gram from 70 up to 150.
+fn flat_sample() -> Sample {
+  Sample { weights: List.filled_by(240, i => 70.0 + (F64(i) + 0.5) / 3.0) }
+}
+
+fn read_sizes(rows: Str) -> List<TraySize> {
+  sizes.parse("size,count,promised_g,from_g,below_g,price\n{rows}")
+}
+
+fn advice_for(rows: Str, policy: Policy = usual) -> List<SizeAdvice> {
+  advise(flat_sample(), 1.0, read_sizes(rows), policy).sizes
+}
+
+fn bands(rows: Str, policy: Policy = usual) -> Text {
+  advice_for(rows, policy)
+    .map(each => if each.verdict is :pack(band, _) { "{band.from}..{band.below}" } else { "none" })
+    .join(" ")
+}
+
+// From 94 g, a tray averages 3,672 g with a deviation of 28.4 g, so 0.6% are light. From 93 g, it
+// averages 3,654 g with a deviation of 30.1 g, so 3.6% are.
+test "a size reaches down as far as the permitted risk lets it" {
+  expect bands("a,36,3600,80,110,10") == "94..110"
+  expect bands("a,36,3600,80,110,10", Policy { ..usual, max_risk: 5 }) == "93..110"
+}
+
+test "a risk on the limit is permitted, and one just above it isn't" {
+  (risk, expected) = each((Risk(1), "100..101"), (1.01, "none"))
+  crop.Crops.estimate.answer_next(Estimate { share: 5, light_risk: risk, surplus_mg: 0 })
+  expect bands("a,36,3600,100,101,10") == expected
+}
+
+test "contested fruit goes to the size that pays more for each fruit" {
+  expect bands("a,36,3000,90,115,10\nb,30,3000,105,130,10") == "90..105 105..130"
+  expect bands("a,36,3000,90,115,13\nb,30,3000,105,130,10") == "90..115 115..130"
+}
+
+test "where a fruit earns the same in either size, it goes where less is given away" {
+  expect bands("a,36,3000,90,115,12\nb,30,3000,105,130,10") == "90..105 105..130"
+}
+
+test "a size that isn't packed has a reason" {
+  expect advice_for("a,10,3000,300,400,10")[0].verdict == :skip(:no_fruit)
+  expect advice_for("a,36,3600,80,95,10")[0].verdict == :skip(:too_risky(100))
+  expect advice_for("a,36,3000,90,130,20\nb,30,3000,105,130,10")[1].verdict
+    == :skip(:others_earn_more)
+}
+
+test "uncertainty goes by the fruit in the chosen band, and not in the permitted range" {
+  (min_sampled, expected) = each((48, false), (49, true))
+  found = advice_for("a,36,3600,80,110,10", Policy { ..usual, min_sampled })[0]
+  expect found.sampled == 48 and found.is_uncertain == expected
+}
+
+fn earnings(size: TraySize, estimate: Estimate) -> F64 {
+  F64(estimate.share) / F64(size.count) * F64(size.price)
+}
+
+// Tries every way to give each size a safe band above `floor`, or no band.
+fn most_earnings(crop: Crop, remaining: [TraySize], floor: Int) -> F64 {
+  size = remaining.first() else return 0.0
+  var most = most_earnings(crop, remaining[1..], floor)
+  for below in floor + 1..=size.permitted.below {
+    if below <= size.permitted.from { continue }
+    rest = most_earnings(crop, remaining[1..], below)
+    for from in max(floor, size.permitted.from)..below {
+      estimate = crop.estimate(Band { from, below }, size.count, size.promised_grams) else continue
+      if estimate.light_risk <= 1 { most = max(most, earnings(size, estimate) + rest) }
+    }
+  }
+
+  most
+}
+
+type Few = Int where 1 <= it <= 5
+type Shape { start: Few, width: Few, need: Few, price: Few }
+
+test "no other safe boundaries earn more" (shapes: [Shape; 3]) {
+  var rows = ""
+  for i, shape in shapes {
+    (from, count) = (100 + 2 * i + shape.start, 36 - 3 * i)
+    promised = count * (2 * from + shape.need - 1) / 2
+    rows.add("{i},{count},{promised},{from},{from + shape.width},{shape.price}\n")
+  }
+
+  (offered, fruit) = (read_sizes(rows), Sample { weights: [100.0, 104.0, 105.0, 112.0] })
+  earned = advise(fruit, 1.0, offered, usual).sizes.sum(each => {
+    if each.verdict is :pack(_, estimate) { earnings(each.size, estimate) } else { 0.0 }
+  })
+
+  expect (earned - most_earnings(Crop.fit(fruit.weights, 1.0), offered, 1)).abs() < 0.01
+}
