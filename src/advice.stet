@@ -14,7 +14,13 @@ pub type Reason = no_fruit | too_risky(least: Risk) | others_earn_more
 
 pub data SizeAdvice { size: TraySize, verdict: Verdict, sampled: Size, is_uncertain: Bool }
 
+pub fn SizeAdvice.band(self) -> Band? {
+  if @verdict is :pack(band, _) { band } else { none }
+}
+
 pub type Advice { pub readonly policy: Policy, pub readonly sizes: List<SizeAdvice> }
+
+pub fn Advice.bands(self) -> List<Band?> { @sizes.map(advised => advised.band()) }
 
 // `sizes` go from the lightest to the heaviest.
 pub fn advise(

@@ -2,19 +2,31 @@
 import cli
 import io
 import system
+import ./advice { Policy, RiskLimit }
+import ./crop { ScaleError }
+import ./report { LotFruit }
 import ./sample
 import ./sheet
 import ./sizes
 
-// Sets a kiwifruit grader's weight boundaries.
+// Sets a kiwifruit grader's weight boundaries, so that trays are rarely light.
 data Options {
-  sample: cli.File,  // a CSV file of sampled fruit, with the column weight_g
-  // a CSV file with the columns size, count, promised_g, from_g, below_g and price
-  sizes: cli.File,
+  sample: cli.File,           // CSV with the column weight_g
+  sizes: cli.File,            // CSV with size, count, promised_g, from_g, below_g and price
+  scale_error: ScaleError,    // the standard deviation of the grader's scale
+  max_risk: RiskLimit = 1,    // how many of a size's trays may be light
+  min_sampled: Size = 30,     // a size with fewer sampled fruit is uncertain
+  fruit: LotFruit = 100_000,  // how many fruit will be graded
 }
 
-Options is cli.Cli { sample as "--sample FILE", sizes as "--sizes FILE" }
+Options is cli.Cli {
+  sample as "--sample FILE",
+  sizes as "--sizes FILE",
+  scale_error as "--scale-error GRAMS",
+  max_risk as "--max-risk PERCENT"
+}
 
+const nothing_to_pack: u8 = 1
 const bad_input: u8 = 2
 const output_lost: u8 = 3
 
@@ -31,11 +43,16 @@ fn load<T: Owned>(file: cli.File, parse: fn(Str) -> T fails sheet.Invalid) -> T 
 }
 
 fn run(options: Options) {
-  fruit = load(options.sample, sample.parse)
+  sampled = load(options.sample, sample.parse)
   tray_sizes = load(options.sizes, sizes.parse)
-  lines = tray_sizes.map(size => "{size.name}: {fruit.count_in(size.permitted)} sampled\n")
-  io.write_stdout(lines.join("")) catch e {
+  policy = Policy { max_risk: options.max_risk, min_sampled: options.min_sampled }
+  advised = advice.advise(sampled, options.scale_error, tray_sizes, policy)
+  io.write_stdout(report.write(advised, options.fruit)) catch e {
     fail Failure { exit_code: output_lost, message: "the report is incomplete: {e}" }
+  }
+
+  if advised.bands().all(band => band is none) {
+    fail Failure { exit_code: nothing_to_pack, message: "no size can be recommended" }
   }
 }
 

@@ -9,8 +9,4 @@ pub type Boundary = Int where 1 <= it <= max_grams
 // The readings of at least `from` grams, and less than `below`.
 pub data Band { from: Boundary, below: Boundary } where from < below
 
-pub Band is Shown {
-  fn text(self) -> Text { "{@from} to under {@below} g" }
-}
-
 pub fn Band.holds(self, grams: F64) -> Bool { F64(@from) <= grams < F64(@below) }

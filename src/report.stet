@@ -1,0 +1,120 @@
+// Words the advice for the packhouse.
+import unicode
+import ./advice { Advice, Reason, SizeAdvice }
+import ./crop { Estimate, whole_crop }
+import ./grader { Setting }
+import ./sizes { TraySize }
+
+pub type LotFruit = Int where it >= 1
+
+pub fn write(advice: Advice, lot_fruit: LotFruit) -> Text {
+  sections = [settings(advice), packout(advice, lot_fruit), skipped(advice), footnotes(advice)]
+  sections.filter(section => not section.is_empty()).join("\n")
+}
+
+fn settings(advice: Advice) -> Text {
+  var rows: List<List<Text>> = [["Scale reading", "Goes to"]]
+  for setting in grader.settings(advice.bands()) {
+    rows.push(match setting.outlet {
+      :rejects => [readings(setting), "rejects"]
+      :size(i) => [readings(setting), "size {advice.sizes[i].size.name}"] + mark(advice.sizes[i])
+    })
+  }
+
+  "GRADER SETTINGS\n{unicode.format_table(rows, [])}"
+}
+
+fn readings(setting: Setting) -> Text {
+  match (setting.from, setting.below) {
+    (some(from), some(below)) => "{from} to under {below} g"
+    (none, some(below)) => "under {below} g"
+    (some(from), none) => "{from} g and over"
+    (none, none) => "any weight"
+  }
+}
+
+// The last cell of a size's row, if it needs one.
+fn mark(advised: SizeAdvice) -> List<Text> {
+  if advised.is_uncertain { ["uncertain"] } else { [] }
+}
+
+// What a lot is expected to give, in one size or in all of them.
+type Yield { share: Int = 0, trays: F64 = 0.0, surplus_kg: F64 = 0.0, value: F64 = 0.0 }
+
+fn Yield.of(size: TraySize, estimate: Estimate, lot_fruit: LotFruit) -> Yield {
+  trays = F64(lot_fruit) * F64(estimate.share) / F64(whole_crop) / F64(size.count)
+  Yield {
+    share: estimate.share,
+    trays,
+    surplus_kg: trays * F64(estimate.surplus_mg) / 1e6,
+    value: trays * F64(size.price),
+  }
+}
+
+fn Yield.add(edit self, other: Yield) {
+  @share += other.share
+  @trays += other.trays
+  @surplus_kg += other.surplus_kg
+  @value += other.value
+}
+
+fn Yield.row(self, label: Str) -> List<Text> {
+  [label, percent(@share), @trays.to_fixed(1), @value.to_fixed(2), @surplus_kg.to_fixed(1)]
+}
+
+fn percent(share: Int) -> Text { "{(100.0 * F64(share) / F64(whole_crop)).to_fixed(1)}%" }
+
+fn packout(advice: Advice, lot_fruit: LotFruit) -> Text {
+  var total = Yield {}
+  var rows: List<List<Text>> = [
+    ["Size", "Fruit", "Trays", "Value", "Surplus kg", "g/tray", "Light", "Sampled"],
+  ]
+
+  for advised in advice.sizes {
+    :pack(_, estimate) = advised.verdict else continue
+    expected = Yield.of(advised.size, estimate, lot_fruit)
+    total.add(expected)
+    details: List<Text> = [
+      (F64(estimate.surplus_mg) / 1000.0).to_fixed(0),
+      "{estimate.light_risk}%",
+      "{advised.sampled}",
+    ]
+
+    rows.push(expected.row(advised.size.name) + details + mark(advised))
+  }
+
+  rows.push(total.row("Packed"))
+  rows.push(["Rejects", percent(whole_crop - total.share)])
+  alignments = [unicode.Align.left] + List.filled(rows[0].size - 1, unicode.Align.right)
+  "EXPECTED FROM {lot_fruit.with_commas()} FRUIT\n{unicode.format_table(rows, alignments)}"
+}
+
+fn skipped(advice: Advice) -> Text {
+  var rows = List<List<Text>>()
+  for advised in advice.sizes {
+    :skip(reason) = advised.verdict else continue
+    cells: List<Text> = ["size {advised.size.name}", explain(reason)]
+    rows.push(cells + mark(advised))
+  }
+
+  if rows.is_empty() { "" } else { "NOT RECOMMENDED\n{unicode.format_table(rows, [])}" }
+}
+
+fn explain(reason: Reason) -> Text {
+  match reason {
+    :no_fruit => "no fruit is expected in its range"
+    :too_risky(least) => "at best, {least}% of its trays would be light"
+    :others_earn_more => "the crop earns at least as much without it"
+  }
+}
+
+fn footnotes(advice: Advice) -> Text {
+  var text =
+    "Light is the estimated share of light trays. The limit is {advice.policy.max_risk}%.\n"
+  if advice.sizes.any(advised => advised.is_uncertain) {
+    text += "An uncertain size has fewer than {advice.policy.min_sampled} sampled fruit. "
+    text += "Weigh more before relying on it.\n"
+  }
+
+  text
+}
