@@ -29,14 +29,22 @@ pub spec fn total_value(picks: [Pick]) -> Int { picks.sum(pick => pick?.value el
 
 // `candidates` has a list for each size, from the lightest size to the heaviest.
 pub fn best_plan(candidates: [List<Candidate>]) -> List<Pick> {
+  claim is_plan(result, candidates)
+
   // best[grams] is the best plan for the sizes so far that only takes readings below `grams`.
   var best = List.filled(max_grams + 1, Draft {})
-  for of_size in candidates { best = with_next_size(best, of_size) }
+  for done in 0..candidates.size {
+    invariant are_plans(best, candidates[..done])
+
+    best = with_next_size(best, candidates[..done + 1])
+  }
+
   best[max_grams].picks
 }
 
 // A plan for the lightest few sizes, with its totals.
 type Draft { picks: List<Pick> = [], value: i128 = 0, giveaway: i128 = 0, boundary_sum: Int = 0 }
+  claim @value == total_value(@picks)
 
 // Where plans earn and give away the same, they differ in weights at which no fruit is expected.
 // The higher boundaries win, since a stray fruit then makes its tray heavy and not light.
@@ -47,26 +55,44 @@ fn Draft.beats(self, other: Draft) -> Bool {
 }
 
 fn Draft.followed_by(self, pick: Pick) -> Draft {
-  var next = self
-  next.picks.push(pick)
-  if pick is some(candidate) {
-    next.value += candidate.value
-    next.giveaway += candidate.giveaway
-    next.boundary_sum += candidate.band.from + candidate.band.below
-  }
+  claim result.picks == @picks + [pick]
+  claim result.value == @value + (pick?.value else 0)
 
-  next
+  picks = @picks + [pick]
+  candidate = pick else return Draft { ..self, picks }
+  Draft {
+    picks,
+    value: @value + candidate.value,
+    giveaway: @giveaway + candidate.giveaway,
+    boundary_sum: @boundary_sum + candidate.band.from + candidate.band.below,
+  }
 }
 
-fn with_next_size(best: [Draft], candidates: [Candidate]) -> List<Draft> {
+spec fn fits(picks: [Pick], candidates: [List<Candidate>], grams: Int) -> Bool {
+  is_plan(picks, candidates) and is_below(picks, grams)
+}
+
+spec fn are_plans(best: [Draft], candidates: [List<Candidate>]) -> Bool {
+  best.size == max_grams + 1
+    and every grams in 0..best.size { fits(best[grams].picks, candidates, grams) }
+}
+
+fn with_next_size(best: [Draft], candidates: [List<Candidate>]) -> List<Draft> {
+  proved require candidates.size > 0 and are_plans(best, candidates[..candidates.size - 1])
+  claim are_plans(result, candidates)
+
   var next = best.map(draft => draft.followed_by(none))
-  for candidate in candidates {
+  for candidate in candidates[candidates.size - 1] {
+    invariant are_plans(next, candidates)
+
     draft = best[candidate.band.from].followed_by(candidate)
     if draft.beats(next[candidate.band.below]) { next[candidate.band.below] = draft }
   }
 
   // A plan that fits below one weight also fits below the next.
   for grams in 1..next.size {
+    invariant are_plans(next, candidates)
+
     if next[grams - 1].beats(next[grams]) { next[grams] = next[grams - 1] }
   }
 
