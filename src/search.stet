@@ -30,11 +30,14 @@ pub spec fn total_value(picks: [Pick]) -> Int { picks.sum(pick => pick?.value el
 // `candidates` has a list for each size, from the lightest size to the heaviest.
 pub fn best_plan(candidates: [List<Candidate>]) -> List<Pick> {
   claim is_plan(result, candidates)
+  claim every rival: List<Pick> {
+    if is_plan(rival, candidates) { total_value(rival) <= total_value(result) }
+  }
 
   // best[grams] is the best plan for the sizes so far that only takes readings below `grams`.
   var best = List.filled(max_grams + 1, Draft {})
   for done in 0..candidates.size {
-    invariant are_plans(best, candidates[..done])
+    invariant are_plans(best, candidates[..done]) and are_unbeaten(best, candidates[..done])
 
     best = with_next_size(best, candidates[..done + 1])
   }
@@ -77,13 +80,25 @@ spec fn are_plans(best: [Draft], candidates: [List<Candidate>]) -> Bool {
     and every grams in 0..best.size { fits(best[grams].picks, candidates, grams) }
 }
 
+spec fn are_unbeaten(best: [Draft], candidates: [List<Candidate>]) -> Bool {
+  every rival: List<Pick> {
+    every grams in 0..best.size {
+      if fits(rival, candidates, grams) { total_value(rival) <= best[grams].value }
+    }
+  }
+}
+
+// Takes the best plans for all but the last of the sizes, and returns those for all of them.
 fn with_next_size(best: [Draft], candidates: [List<Candidate>]) -> List<Draft> {
   proved require candidates.size > 0 and are_plans(best, candidates[..candidates.size - 1])
-  claim are_plans(result, candidates)
+  proved require are_unbeaten(best, candidates[..candidates.size - 1])
 
+  claim are_plans(result, candidates) and are_unbeaten(result, candidates)
+
+  offered = candidates[candidates.size - 1]
   var next = best.map(draft => draft.followed_by(none))
-  for candidate in candidates[candidates.size - 1] {
-    invariant are_plans(next, candidates)
+  for done, candidate in offered {
+    invariant are_plans(next, candidates) and accounts_for(next, best, offered[..done])
 
     draft = best[candidate.band.from].followed_by(candidate)
     if draft.beats(next[candidate.band.below]) { next[candidate.band.below] = draft }
@@ -91,10 +106,55 @@ fn with_next_size(best: [Draft], candidates: [List<Candidate>]) -> List<Draft> {
 
   // A plan that fits below one weight also fits below the next.
   for grams in 1..next.size {
-    invariant are_plans(next, candidates)
+    invariant are_plans(next, candidates) and accounts_for(next, best, offered)
+    invariant never_falls(next[..grams])
 
     if next[grams - 1].beats(next[grams]) { next[grams] = next[grams - 1] }
   }
 
+  prove every rival: List<Pick> {
+    every grams in 0..next.size {
+      if fits(rival, candidates, grams) { total_value(rival) <= next[grams].value }
+    }
+  } by {
+    no_rival_is_better(best, next, candidates, rival, grams)
+  }
+
   next
+}
+
+// `next` is worth as much as each plan in `best`, alone or followed by a candidate that fits it.
+spec fn accounts_for(next: [Draft], best: [Draft], offered: [Candidate]) -> Bool {
+  next.size == max_grams + 1
+    and best.size == max_grams + 1
+    and (every grams in 0..best.size { best[grams].value <= next[grams].value })
+    and every each in offered {
+      best[each.band.from].value + each.value <= next[each.band.below].value
+    }
+}
+
+spec fn never_falls(drafts: [Draft]) -> Bool {
+  every high in 0..drafts.size {
+    every low in 0..high { drafts[low].value <= drafts[high].value }
+  }
+}
+
+// Without its last pick, a rival is no better than a plan in `best`, which `next` accounts for.
+proof fn no_rival_is_better(
+  best: [Draft],
+  next: [Draft],
+  candidates: [List<Candidate>],
+  rival: [Pick],
+  grams: Int,
+) {
+  require candidates.size > 0 and are_unbeaten(best, candidates[..candidates.size - 1])
+  require accounts_for(next, best, candidates[candidates.size - 1]) and never_falls(next)
+  require 0 <= grams < next.size and fits(rival, candidates, grams)
+
+  claim total_value(rival) <= next[grams].value
+
+  last = candidates.size - 1
+  ceiling = rival[last]?.band.from else grams
+  prove fits(rival[..last], candidates[..last], ceiling)
+  prove total_value(rival[..last]) <= best[ceiling].value
 }
