@@ -19,6 +19,18 @@ pub fn SizeAdvice.band(self) -> Band? {
 }
 
 pub type Advice { pub readonly policy: Policy, pub readonly sizes: List<SizeAdvice> }
+  // No recommended size exceeds the permitted risk, or takes readings outside its permitted range.
+  claim every advised in @sizes {
+    if advised.verdict is :pack(band, estimate) {
+      is_allowed(advised.size, band, estimate, @policy.max_risk)
+    }
+  }
+
+spec fn is_allowed(size: TraySize, band: Band, estimate: Estimate, max_risk: RiskLimit) -> Bool {
+  estimate.light_risk <= max_risk
+    and size.permitted.from <= band.from
+    and band.below <= size.permitted.below
+}
 
 pub fn Advice.bands(self) -> List<Band?> { @sizes.map(advised => advised.band()) }
 
@@ -29,6 +41,18 @@ pub fn advise(
   sizes: [TraySize],
   policy: Policy,
 ) -> Advice {
+  claim result.policy == policy and result.sizes.size == sizes.size
+  claim every i in 0..sizes.size { result.sizes[i].size == sizes[i] }
+
+  // A recommended size is uncertain exactly when too few sampled fruit lie between its boundaries.
+  claim every advised in result.sizes {
+    if advised.verdict is :pack(band, _) {
+      advised.is_uncertain
+        == (sample.weights.count(grams => F64(band.from) <= grams < F64(band.below))
+          < policy.min_sampled)
+    }
+  }
+
   crop = Crop.fit(sample.weights, scale_error)
   var candidates = List<List<Candidate>>(), least_risks = List<Risk?>()
   for size in sizes {
@@ -48,6 +72,8 @@ pub fn advise(
 // Estimates every band that the size permits. Returns those that are safe enough, and the least
 // risk of any, which is none if no band has fruit.
 fn survey(crop: Crop, size: TraySize, max_risk: RiskLimit) -> (List<Candidate>, Risk?) {
+  claim every each in result.0 { is_allowed(size, each.band, each.estimate, max_risk) }
+
   var safe = List<Candidate>(), least_risk: Risk? = none
   for from in size.permitted.from..size.permitted.below {
     for below in from + 1..=size.permitted.below {
