@@ -1,5 +1,6 @@
 // Decides which sizes to pack, and from which readings.
 import ./crop { Crop, Estimate, Percent, Risk, ScaleError }
+import ./grader
 import ./sample { Sample }
 import ./search { Candidate, Pick }
 import ./sizes { TraySize }
@@ -25,6 +26,8 @@ pub type Advice { pub readonly policy: Policy, pub readonly sizes: List<SizeAdvi
       is_allowed(advised.size, band, estimate, @policy.max_risk)
     }
   }
+
+  claim grader.are_in_order(@sizes.map(advised => advised.band()))
 
 spec fn is_allowed(size: TraySize, band: Band, estimate: Estimate, max_risk: RiskLimit) -> Bool {
   estimate.light_risk <= max_risk
