@@ -57,8 +57,9 @@ pub fn settings(bands: [Band?]) -> List<Setting> {
       if reached is some(grams) and bands[i] is some(later) { grams <= later.from }
     }
 
-    invariant boundaries_increase(found) and reached == found.last()?.below
     invariant found.is_empty() == (reached is none)
+
+    // The settings so far take each reading below `reached` once, and no other.
     invariant every reading_mg: Int {
       found.count(setting => setting.takes(reading_mg))
         == if reached is some(grams) and reading_mg < grams * 1000 { 1 } else { 0 }

@@ -36,11 +36,7 @@ pub fn best_plan(candidates: [List<Candidate>]) -> List<Pick> {
 
   // best[grams] is the best plan for the sizes so far that only takes readings below `grams`.
   var best = List.filled(max_grams + 1, Draft {})
-  for done in 0..candidates.size {
-    invariant are_plans(best, candidates[..done]) and are_unbeaten(best, candidates[..done])
-
-    best = with_next_size(best, candidates[..done + 1])
-  }
+  for done in 0..candidates.size { best = with_next_size(best, candidates[..done + 1]) }
 
   best[max_grams].picks
 }
@@ -107,7 +103,6 @@ fn with_next_size(best: [Draft], candidates: [List<Candidate>]) -> List<Draft> {
   // A plan that fits below one weight also fits below the next.
   for grams in 1..next.size {
     invariant are_plans(next, candidates) and accounts_for(next, best, offered)
-    invariant never_falls(next[..grams])
 
     if next[grams - 1].beats(next[grams]) { next[grams] = next[grams - 1] }
   }
@@ -155,6 +150,10 @@ proof fn no_rival_is_better(
 
   last = candidates.size - 1
   ceiling = rival[last]?.band.from else grams
+
+  // The rival's other picks are a plan that ends where its last band starts.
   prove fits(rival[..last], candidates[..last], ceiling)
+
+  // So they can't beat the best plan that ends there.
   prove total_value(rival[..last]) <= best[ceiling].value
 }
