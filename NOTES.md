@@ -18,3 +18,17 @@
 4. No size takes readings outside its permitted range.
 5. A size with too few sampled fruit is marked as uncertain.
 6. No other boundaries that keep these rules would be expected to earn me more.
+
+## Other rules
+- Sizes keep one order on the line: by promised weight for each fruit, or the nearest weight to that
+  in the size's range, then by `from_g`, then by name. Rule 6 compares boundaries in that order.
+- A size is left out if none of its bands is safe, or if the crop earns more without it.
+- Fruit between two sizes is rejected if the lighter one isn't permitted to take it and it would make
+  the heavier one too risky. Rejects earn nothing, and don't count as surplus.
+- Between plans that earn the same, the least giveaway wins, and then the higher boundaries.
+- A band that's expected to take less than one fruit in a million is never recommended.
+- A risk is rounded up to 0.01% before it's compared or shown. One that equals the limit is permitted.
+- A size that's left out is marked uncertain by the sampled fruit in its whole permitted range.
+- Tray counts are averages, so they have fractions. A light tray still counts at its full price.
+- These are refused as typing mistakes: a fruit, boundary or scale error above 1,000 g, a boundary
+  below 1 g, more than 10,000 fruit in a tray, and a price that's zero, above a billion or finer than a cent.

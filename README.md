@@ -1,3 +1,86 @@
 # Kiwifruit Size Boundaries
 
-Sets a packing line's weight boundaries so that fixed-count trays rarely come up light.
+Sets a packing line's weight boundaries so that fixed-count trays rarely come up light, while giving
+away as little fruit as practical. Of all the whole-gram boundaries that keep each size in its range
+and within the permitted risk, it picks those that earn the most at your tray prices.
+
+## Running it
+Building needs Python 3.11 or later and a C compiler. Keep the folder main.foreign beside the program.
+
+    stet build
+    tmp/main --sample example/sample.csv --sizes example/sizes.csv --scale-error 1.5
+
+For that made-up crop, it prints:
+
+```text
+GRADER SETTINGS
+Scale reading       Goes to
+under 72 g          rejects
+72 to under 84 g    size 42  uncertain
+84 to under 94 g    size 39
+94 to under 106 g   size 36
+106 to under 113 g  size 33
+113 to under 130 g  size 30
+130 to under 137 g  size 27  uncertain
+137 to under 156 g  size 25  uncertain
+156 to under 158 g  rejects
+158 to under 185 g  size 22  uncertain
+185 g and over      rejects
+
+EXPECTED FROM 100,000 FRUIT
+Size     Fruit   Trays     Value  Surplus kg  g/tray  Light  Sampled
+42        6.1%   144.7    882.77         8.2      57  0.61%       15  uncertain
+39       15.4%   394.1   3231.42        19.6      50  0.59%       47
+36       27.7%   768.7   7379.78        41.5      54  0.75%       88
+33       14.6%   442.2   4598.70        25.4      57  0.01%       42
+30       23.4%   779.1   8570.52        51.3      66  0.89%       70
+27        4.9%   182.1   2057.85         7.0      38  0.14%       16  uncertain
+25        5.5%   221.9   2507.15        18.6      84  0.17%       16  uncertain
+22        1.1%    48.5    523.35         4.0      82  0.15%        3  uncertain
+Packed   98.6%  2981.3  29751.54       175.6
+Rejects   1.4%
+
+Light is the estimated share of light trays. The limit is 1.00%.
+An uncertain size has fewer than 30 sampled fruit. Weigh more before relying on it.
+```
+
+Surplus is the weight above the promise, for the whole lot and for the average tray.
+
+| Option | Meaning |
+|-|-|
+| `--sample FILE` | CSV with the column `weight_g`: two or more fruit, picked at random before grading |
+| `--sizes FILE` | CSV with a row for each size, in any order |
+| `--scale-error GRAMS` | The standard deviation of the grader's readings of one fruit |
+| `--max-risk PERCENT` | How many of each size's trays may be light (1 by default) |
+| `--min-sampled N` | A size with fewer sampled fruit is uncertain (30) |
+| `--fruit N` | How many fruit will be graded (100000) |
+
+A size has a name (`size`), the fruit in a tray (`count`), the tray's minimum weight (`promised_g`),
+its permitted scale readings (at least `from_g`, and less than `below_g`) and the tray's `price`.
+Let neighbouring ranges overlap, since that's the room in which a boundary can move.
+
+The exit code is 1 if no size can be recommended, 2 for bad input, and 3 if the report can't be written.
+
+## How far to trust the estimates
+src/crop.py uses `statistics.NormalDist` to smooth the sample, to add the scale's error, and to treat
+a tray's weight as normal. It assumes that a size's fruit are well mixed before they reach the trays.
+
+The risk has no margin for the luck of the sample. In 40 trials with 300 fruit from a crop like the
+example's and a limit of 1%, sizes that weren't marked uncertain had a true risk of 0.5% on average,
+but a quarter were over the limit, and the worst was 2.7%. The worst uncertain size was 22%. Even
+with 3,000 fruit, one unmarked size reached 9%. If light trays are costly, set a lower limit.
+
+## What's proved
+These hold whatever Python answers.
+- The grader settings' boundaries are increasing whole grams, and every reading goes to exactly one
+  size or to rejects. Each size gets its recommended band, and nothing else.
+- No recommended size has an estimated risk above the limit, or a band outside its permitted range.
+- A recommended size is uncertain exactly when too few sampled fruit lie in its band.
+- No other choice among the bands offered to the search is worth more, with the sizes in the same order.
+
+## What's only tested
+- Python's estimates, against textbook values and a simulated packing line. Each answer's range is
+  checked at run time.
+- That the search is offered every safe band, with its own estimate and value, and how ties are broken.
+- Reading the files, putting the sizes in order, the reasons for leaving a size out, and the report's
+  totals and text.
