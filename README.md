@@ -81,6 +81,7 @@ These hold whatever Python answers.
 ## What's only tested
 - Python's estimates, against textbook values and a simulated packing line. Each answer's range is
   checked at run time.
-- That the search is offered every safe band, with its own estimate and value, and how ties are broken.
+- That the search is offered every safe band, with its own estimate and value, how it breaks ties,
+  and that its choice is the one recommended.
 - Reading the files, putting the sizes in order, the reasons for leaving a size out, and the report's
   totals and text.

@@ -35,7 +35,14 @@ spec fn is_allowed(size: TraySize, band: Band, estimate: Estimate, max_risk: Ris
     and band.below <= size.permitted.below
 }
 
-pub fn Advice.bands(self) -> List<Band?> { @sizes.map(advised => advised.band()) }
+pub fn Advice.bands(self) -> List<Band?> {
+  claim result.size == @sizes.size
+  claim every i in 0..@sizes.size {
+    if @sizes[i].verdict is :pack(band, _) { result[i] == band } else { result[i] is none }
+  }
+
+  @sizes.map(advised => advised.band())
+}
 
 // `sizes` go from the lightest to the heaviest.
 pub fn advise(
