@@ -54,13 +54,12 @@ pub fn advise(
   claim result.policy == policy and result.sizes.size == sizes.size
   claim every i in 0..sizes.size { result.sizes[i].size == sizes[i] }
 
-  // A recommended size is uncertain exactly when too few sampled fruit lie between its boundaries.
+  // A size is uncertain exactly when too few sampled fruit lie between its boundaries, or in its
+  // permitted range if it's left out.
   claim every advised in result.sizes {
-    if advised.verdict is :pack(band, _) {
-      advised.is_uncertain
-        == (sample.weights.count(grams => F64(band.from) <= grams < F64(band.below))
-          < policy.min_sampled)
-    }
+    band = if advised.verdict is :pack(chosen, _) { chosen } else { advised.size.permitted }
+    advised.sampled == sample.weights.count(grams => F64(band.from) <= grams < F64(band.below))
+      and advised.is_uncertain == (advised.sampled < policy.min_sampled)
   }
 
   crop = Crop.fit(sample.weights, scale_error)

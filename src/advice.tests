@@ -56,6 +56,12 @@ test "uncertainty goes by the fruit in the chosen band, and not in the permitted
   expect found.sampled == 48 and found.is_uncertain == expected
 }
 
+test "a size that's left out is uncertain by the fruit in its permitted range" {
+  (min_sampled, expected) = each((45, false), (46, true))
+  found = advice_for("a,36,3600,80,95,10", Policy { ..usual, min_sampled })[0]
+  expect found.verdict is :skip(_) and found.sampled == 45 and found.is_uncertain == expected
+}
+
 fn earnings(size: TraySize, estimate: Estimate) -> F64 {
   F64(estimate.share) / F64(size.count) * F64(size.price)
 }
