@@ -35,6 +35,15 @@ spec fn is_allowed(size: TraySize, band: Band, estimate: Estimate, max_risk: Ris
     and band.below <= size.permitted.below
 }
 
+spec fn was_estimated(size: TraySize, band: Band, estimate: Estimate) -> Bool {
+  any Crop.estimate(_, asked, count, promised_grams) returned some(answer) {
+    asked == band
+      and count == size.count
+      and promised_grams == size.promised_grams
+      and answer == estimate
+  }
+}
+
 pub fn Advice.bands(self) -> List<Band?> {
   claim result.size == @sizes.size
   claim every i in 0..@sizes.size {
@@ -62,9 +71,24 @@ pub fn advise(
       and advised.is_uncertain == (advised.sampled < policy.min_sampled)
   }
 
+  // The only crop is this sample's, on this scale.
+  claim before Crop.fit(weights, error) {
+    identical(weights, sample.weights) and identical(error, scale_error)
+  }
+
+  // The estimate beside a band is the one for that band, with that size's count and promise.
+  claim every advised in result.sizes {
+    if advised.verdict is :pack(band, estimate) { was_estimated(advised.size, band, estimate) }
+  }
+
   crop = Crop.fit(sample.weights, scale_error)
   var candidates = List<List<Candidate>>(), least_risks = List<Risk?>()
-  for size in sizes {
+  for done, size in sizes {
+    invariant candidates.size == done and least_risks.size == done
+    invariant every i in 0..done {
+      every each in candidates[i] { was_estimated(sizes[i], each.band, each.estimate) }
+    }
+
     (safe, least_risk) = survey(crop, size, policy.max_risk)
     candidates.push(safe)
     least_risks.push(least_risk)
@@ -82,6 +106,7 @@ pub fn advise(
 // risk of any, which is none if no band has fruit.
 fn survey(crop: Crop, size: TraySize, max_risk: RiskLimit) -> (List<Candidate>, Risk?) {
   claim every each in result.0 { is_allowed(size, each.band, each.estimate, max_risk) }
+  claim every each in result.0 { was_estimated(size, each.band, each.estimate) }
 
   var safe = List<Candidate>(), least_risk: Risk? = none
   for from in size.permitted.from..size.permitted.below {
