@@ -1,6 +1,9 @@
 // Decides which sizes to pack, and from which readings.
-import ./crop { Crop, Estimate, Percent, Risk, ScaleError }
+part proofs/advice
+
+import ./crop { Answers, Crop, Estimate, Percent, Risk, ScaleError, python_gives }
 import ./grader
+import ./rules { keeps_rules, total_earnings }
 import ./sample { Sample }
 import ./search { Candidate, Pick }
 import ./sizes { TraySize }
@@ -30,9 +33,7 @@ pub type Advice { pub readonly policy: Policy, pub readonly sizes: List<SizeAdvi
   claim grader.are_in_order(@sizes.map(advised => advised.band()))
 
 spec fn is_allowed(size: TraySize, band: Band, estimate: Estimate, max_risk: RiskLimit) -> Bool {
-  estimate.light_risk <= max_risk
-    and size.permitted.from <= band.from
-    and band.below <= size.permitted.below
+  estimate.light_risk <= max_risk and rules.is_permitted(size, band)
 }
 
 spec fn was_estimated(size: TraySize, band: Band, estimate: Estimate) -> Bool {
@@ -81,12 +82,29 @@ pub fn advise(
     if advised.verdict is :pack(band, estimate) { was_estimated(advised.size, band, estimate) }
   }
 
+  // No other boundaries that keep the rules would be expected to earn more.
+  claim every answers: Answers {
+    every rival: List<Band?> {
+      if python_gives(answers) and keeps_rules(sizes, rival, policy.max_risk, answers) {
+        total_earnings(sizes, rival, answers) <= total_earnings(sizes, result.bands(), answers)
+      }
+    }
+  }
+
   crop = Crop.fit(sample.weights, scale_error)
   var candidates = List<List<Candidate>>(), least_risks = List<Risk?>()
   for done, size in sizes {
     invariant candidates.size == done and least_risks.size == done
     invariant every i in 0..done {
       every each in candidates[i] { was_estimated(sizes[i], each.band, each.estimate) }
+    }
+
+    invariant every answers: Answers {
+      if python_gives(answers) {
+        every i in 0..done {
+          offers_every_safe_band(candidates[i], sizes[i], policy.max_risk, answers)
+        }
+      }
     }
 
     (safe, least_risk) = survey(crop, size, policy.max_risk)
@@ -99,7 +117,19 @@ pub fn advise(
     with_evidence(sizes[i], verdict_for(picks[i], least_risks[i], policy), sample, policy)
   })
 
-  Advice { policy, sizes: advised }
+  advice = Advice { policy, sizes: advised }
+  prove every answers: Answers {
+    every rival: List<Band?> {
+      if python_gives(answers) and keeps_rules(sizes, rival, policy.max_risk, answers) {
+        total_earnings(sizes, rival, answers) <= total_earnings(sizes, advice.bands(), answers)
+      }
+    }
+  } by {
+    rival_is_a_plan(sizes, rival, candidates, policy.max_risk, answers)
+    value_is_earnings(sizes, advice.bands(), picks, candidates, answers)
+  }
+
+  advice
 }
 
 // Estimates every band that the size permits. Returns those that are safe enough, and the least
@@ -107,10 +137,25 @@ pub fn advise(
 fn survey(crop: Crop, size: TraySize, max_risk: RiskLimit) -> (List<Candidate>, Risk?) {
   claim every each in result.0 { is_allowed(size, each.band, each.estimate, max_risk) }
   claim every each in result.0 { was_estimated(size, each.band, each.estimate) }
+  claim every answers: Answers {
+    if python_gives(answers) { offers_every_safe_band(result.0, size, max_risk, answers) }
+  }
 
   var safe = List<Candidate>(), least_risk: Risk? = none
   for from in size.permitted.from..size.permitted.below {
-    for below in from + 1..=size.permitted.below {
+    invariant every answers: Answers {
+      if python_gives(answers) {
+        offers_bands_before(from, from, safe, size, max_risk, answers)
+      }
+    }
+
+    for below in from + 1..size.permitted.below + 1 {
+      invariant every answers: Answers {
+        if python_gives(answers) {
+          offers_bands_before(from, below, safe, size, max_risk, answers)
+        }
+      }
+
       band = Band { from, below }
       estimate = crop.estimate(band, size.count, size.promised_grams) else continue
       least_risk = min(least_risk else 100, estimate.light_risk)

@@ -28,3 +28,14 @@ pub port Crops {
   Crop.estimate(self, band: Band, count: FruitPerTray, promised_grams: TrayGrams) readonly
     -> Estimate?
 }
+
+// A table of estimates, by band, count and promised weight. A band with no fruit has no entry.
+pub type Answers = Map<(Band, FruitPerTray, TrayGrams), Estimate>
+
+// Every estimate so far is the one in the table. There is such a table as long as Python gives one
+// question one answer, which crop.tests tries. A claim can't ask Python, so it reads the table.
+pub spec fn python_gives(answers: Answers) -> Bool {
+  every Crop.estimate(_, band, count, promised_grams) returned answer {
+    answer == answers.get((band, count, promised_grams))
+  }
+}

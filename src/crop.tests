@@ -65,3 +65,17 @@ test "the shares of single grams add up, for any sample and scale" (
   whole = estimate_of(crop, 1, max_grams, 30, 3000).share
   expect whole - whole_crop / 1000 <= total <= whole
 }
+
+// The proof that no other boundaries earn more supposes this. Two sizes may share a count and a
+// promise.
+test "one question has one answer, whatever is asked in between" (
+  others: List<FruitGrams>,
+  scale_error: ScaleError,
+  questions: List<(Band, FruitPerTray, TrayGrams)>,
+) {
+  crop = Crop.fit(others + [100.0, 110.0], scale_error)
+  asked = questions + [(Band { from: 90, below: 120 }, 30, 3000)]
+  first = asked.map(((band, count, promised)) => crop.estimate(band, count, promised))
+  again = asked.reversed().map(((band, count, promised)) => crop.estimate(band, count, promised))
+  expect first == again.reversed()
+}

@@ -1,0 +1,87 @@
+// Carries the search's proof, which is about candidates, over to bands and what they earn.
+part of advice
+
+// Each candidate has its own band's estimate, and is valued at what that earns.
+spec fn are_true_offers(offers: [Candidate], size: TraySize, answers: Answers) -> Bool {
+  every each in offers {
+    rules.estimate_for(size, each.band, answers) == each.estimate
+      and each.value == rules.earnings(size, each.estimate)
+  }
+}
+
+// No safe band is missing, of those that `survey` tries before the one from `from` to `below`.
+spec fn offers_bands_before(
+  from: Int,
+  below: Int,
+  offers: [Candidate],
+  size: TraySize,
+  max_risk: RiskLimit,
+  answers: Answers,
+) -> Bool {
+  are_true_offers(offers, size, answers) and every band: Band {
+    was_tried = band.from < from or (band.from == from and band.below < below)
+    if was_tried and rules.is_safe(size, band, max_risk, answers) {
+      any each in offers { each.band == band }
+    }
+  }
+}
+
+spec fn offers_every_safe_band(
+  offers: [Candidate],
+  size: TraySize,
+  max_risk: RiskLimit,
+  answers: Answers,
+) -> Bool {
+  offers_bands_before(size.permitted.below, 0, offers, size, max_risk, answers)
+}
+
+spec fn as_picks(bands: [Band?], candidates: [List<Candidate>]) -> [Pick] {
+  range_list(0, bands.size).map(i => {
+    if candidates.get(i) is some(offers) and bands.get(i) is some(band) {
+      offers.first_where(each => each.band == band)
+    } else {
+      none
+    }
+  })
+}
+
+// Any boundaries that keep the rules are a plan that the search could have chosen.
+proof fn rival_is_a_plan(
+  sizes: [TraySize],
+  rival: [Band?],
+  candidates: [List<Candidate>],
+  max_risk: RiskLimit,
+  answers: Answers,
+) {
+  require candidates.size == sizes.size and keeps_rules(sizes, rival, max_risk, answers)
+  require every i in 0..sizes.size {
+    offers_every_safe_band(candidates[i], sizes[i], max_risk, answers)
+  }
+
+  claim search.is_plan(as_picks(rival, candidates), candidates)
+  claim search.total_value(as_picks(rival, candidates)) == total_earnings(sizes, rival, answers)
+
+  picks = as_picks(rival, candidates)
+  prove every i in 0..sizes.size { picks[i]?.band == rival[i] }
+  prove search.is_plan(picks, candidates)
+  value_is_earnings(sizes, rival, picks, candidates, answers)
+}
+
+proof fn value_is_earnings(
+  sizes: [TraySize],
+  bands: [Band?],
+  picks: [Pick],
+  candidates: [List<Candidate>],
+  answers: Answers,
+) {
+  require candidates.size == sizes.size and bands.size == sizes.size
+  require search.is_plan(picks, candidates)
+  require every i in 0..sizes.size { are_true_offers(candidates[i], sizes[i], answers) }
+  require every i in 0..sizes.size { picks[i]?.band == bands[i] }
+
+  claim search.total_value(picks) == total_earnings(sizes, bands, answers)
+
+  prove every i in 0..sizes.size {
+    (picks[i]?.value else 0) == rules.band_earnings(sizes[i], bands[i], answers)
+  }
+}

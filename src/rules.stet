@@ -1,0 +1,60 @@
+// What the packhouse's rules mean, for the claims in advice.stet. None of this is ever run.
+import ./advice { RiskLimit }
+import ./crop { Answers, Estimate }
+import ./grader
+import ./sizes { TraySize }
+import ./weights { Band }
+
+pub spec fn is_permitted(size: TraySize, band: Band) -> Bool {
+  size.permitted.from <= band.from and band.below <= size.permitted.below
+}
+
+pub spec fn estimate_for(size: TraySize, band: Band, answers: Answers) -> Estimate? {
+  answers.get((band, size.count, size.promised_grams))
+}
+
+pub spec fn is_safe(size: TraySize, band: Band, max_risk: RiskLimit, answers: Answers) -> Bool {
+  is_permitted(size, band)
+    and estimate_for(size, band, answers) is some(estimate)
+    and estimate.light_risk <= max_risk
+}
+
+// `bands` has a safe band or none for each size, and no reading is in two of them.
+pub spec fn keeps_rules(
+  sizes: [TraySize],
+  bands: [Band?],
+  max_risk: RiskLimit,
+  answers: Answers,
+) -> Bool {
+  bands.size == sizes.size and grader.are_in_order(bands) and every i in 0..sizes.size {
+    if bands[i] is some(band) { is_safe(sizes[i], band, max_risk, answers) }
+  }
+}
+
+// What a size earns from its share of the crop, with a fruit's price in billionths of a cent.
+pub spec fn earnings(size: TraySize, estimate: Estimate) -> Int {
+  // It falls short of the trays times their price by less than one of those for each fruit.
+  claim result * size.count
+    <= size.price.units * 1_000_000_000 * estimate.share
+    < (result + estimate.share) * size.count
+
+  size.price.units * 1_000_000_000 / size.count * estimate.share
+}
+
+pub spec fn band_earnings(size: TraySize, band: Band?, answers: Answers) -> Int {
+  if band is some(packed) and estimate_for(size, packed, answers) is some(estimate) {
+    earnings(size, estimate)
+  } else {
+    0
+  }
+}
+
+pub spec fn total_earnings(sizes: [TraySize], bands: [Band?], answers: Answers) -> Int {
+  range_list(0, sizes.size).sum(i => {
+    if sizes.get(i) is some(size) and bands.get(i) is some(band) {
+      band_earnings(size, band, answers)
+    } else {
+      0
+    }
+  })
+}
