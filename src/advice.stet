@@ -91,6 +91,15 @@ pub fn advise(
     }
   }
 
+  // The reason for leaving a size out is the true one.
+  claim every answers: Answers {
+    every advised in result.sizes {
+      if python_gives(answers) and advised.verdict is :skip(reason) {
+        rules.is_true_of(reason, advised.size, policy.max_risk, answers)
+      }
+    }
+  }
+
   crop = Crop.fit(sample.weights, scale_error)
   var candidates = List<List<Candidate>>(), least_risks = List<Risk?>()
   for done, size in sizes {
@@ -103,6 +112,7 @@ pub fn advise(
       if python_gives(answers) {
         every i in 0..done {
           offers_every_safe_band(candidates[i], sizes[i], policy.max_risk, answers)
+            and rules.is_least_risk(least_risks[i], sizes[i], answers)
         }
       }
     }
@@ -138,7 +148,10 @@ fn survey(crop: Crop, size: TraySize, max_risk: RiskLimit) -> (List<Candidate>, 
   claim every each in result.0 { is_allowed(size, each.band, each.estimate, max_risk) }
   claim every each in result.0 { was_estimated(size, each.band, each.estimate) }
   claim every answers: Answers {
-    if python_gives(answers) { offers_every_safe_band(result.0, size, max_risk, answers) }
+    if python_gives(answers) {
+      offers_every_safe_band(result.0, size, max_risk, answers)
+        and rules.is_least_risk(result.1, size, answers)
+    }
   }
 
   var safe = List<Candidate>(), least_risk: Risk? = none
@@ -146,6 +159,7 @@ fn survey(crop: Crop, size: TraySize, max_risk: RiskLimit) -> (List<Candidate>, 
     invariant every answers: Answers {
       if python_gives(answers) {
         offers_bands_before(from, from, safe, size, max_risk, answers)
+          and is_least_before(from, from, least_risk, size, answers)
       }
     }
 
@@ -153,6 +167,7 @@ fn survey(crop: Crop, size: TraySize, max_risk: RiskLimit) -> (List<Candidate>, 
       invariant every answers: Answers {
         if python_gives(answers) {
           offers_bands_before(from, below, safe, size, max_risk, answers)
+            and is_least_before(from, below, least_risk, size, answers)
         }
       }
 

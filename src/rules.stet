@@ -1,6 +1,6 @@
 // What the packhouse's rules mean, for the claims in advice.stet. None of this is ever run.
-import ./advice { RiskLimit }
-import ./crop { Answers, Estimate }
+import ./advice { Reason, RiskLimit }
+import ./crop { Answers, Estimate, Risk }
 import ./grader
 import ./sizes { TraySize }
 import ./weights { Band }
@@ -17,6 +17,34 @@ pub spec fn is_safe(size: TraySize, band: Band, max_risk: RiskLimit, answers: An
   is_permitted(size, band)
     and estimate_for(size, band, answers) is some(estimate)
     and estimate.light_risk <= max_risk
+}
+
+// `least` is the least risk of the size's permitted bands, or none if none of them has fruit.
+pub spec fn is_least_risk(least: Risk?, size: TraySize, answers: Answers) -> Bool {
+  (every band: Band {
+    if is_permitted(size, band) and estimate_for(size, band, answers) is some(estimate) {
+      least is some(risk) and risk <= estimate.light_risk
+    }
+  }) and if least is some(risk) { has_band_with(risk, size, answers) }
+}
+
+pub spec fn has_band_with(risk: Risk, size: TraySize, answers: Answers) -> Bool {
+  any band: Band {
+    is_permitted(size, band) and estimate_for(size, band, answers)?.light_risk == risk
+  }
+}
+
+pub spec fn is_true_of(
+  reason: Reason,
+  size: TraySize,
+  max_risk: RiskLimit,
+  answers: Answers,
+) -> Bool {
+  match reason {
+    :no_fruit => is_least_risk(none, size, answers)
+    :too_risky(least) => least > max_risk and is_least_risk(least, size, answers)
+    :others_earn_more => any band: Band { is_safe(size, band, max_risk, answers) }
+  }
 }
 
 // `bands` has a safe band or none for each size, and no reading is in two of them.

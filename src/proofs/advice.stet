@@ -9,7 +9,27 @@ spec fn are_true_offers(offers: [Candidate], size: TraySize, answers: Answers) -
   }
 }
 
-// No safe band is missing, of those that `survey` tries before the one from `from` to `below`.
+// `survey` tries `band` before the one from `from` to `below`.
+spec fn comes_before(band: Band, from: Int, below: Int) -> Bool {
+  band.from < from or (band.from == from and band.below < below)
+}
+
+spec fn is_least_before(
+  from: Int,
+  below: Int,
+  least: Risk?,
+  size: TraySize,
+  answers: Answers,
+) -> Bool {
+  (every band: Band {
+    if comes_before(band, from, below) and rules.is_permitted(size, band) {
+      if rules.estimate_for(size, band, answers) is some(estimate) {
+        least is some(risk) and risk <= estimate.light_risk
+      }
+    }
+  }) and if least is some(risk) { rules.has_band_with(risk, size, answers) }
+}
+
 spec fn offers_bands_before(
   from: Int,
   below: Int,
@@ -19,8 +39,7 @@ spec fn offers_bands_before(
   answers: Answers,
 ) -> Bool {
   are_true_offers(offers, size, answers) and every band: Band {
-    was_tried = band.from < from or (band.from == from and band.below < below)
-    if was_tried and rules.is_safe(size, band, max_risk, answers) {
+    if comes_before(band, from, below) and rules.is_safe(size, band, max_risk, answers) {
       any each in offers { each.band == band }
     }
   }
