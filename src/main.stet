@@ -43,6 +43,22 @@ fn load<T: Owned>(file: cli.File, parse: fn(Str) -> T fails sheet.Invalid) -> T 
 }
 
 fn run(options: Options) {
+  // The advice is for the sample and the sizes as they were parsed, and the options as given.
+  claim before advice.advise(sampled, scale_error, tray_sizes, policy) {
+    (any sample.parse returned parsed { identical(parsed, sampled) })
+      and (any sizes.parse returned parsed { parsed == tray_sizes })
+      and identical(scale_error, options.scale_error)
+      and policy.max_risk == options.max_risk
+      and policy.min_sampled == options.min_sampled
+  }
+
+  // A run that succeeds has printed that advice's report, and nothing else.
+  claim if succeeds {
+    any advice.advise returned advised {
+      io.printed() == report.write(advised, options.fruit).bytes
+    }
+  }
+
   sampled = load(options.sample, sample.parse)
   tray_sizes = load(options.sizes, sizes.parse)
   policy = Policy { max_risk: options.max_risk, min_sampled: options.min_sampled }
