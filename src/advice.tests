@@ -1,3 +1,4 @@
+import ./packhouse { Job }
 import ./sizes
 
 const usual = Policy { max_risk: 1, min_sampled: 30 }
@@ -99,4 +100,48 @@ test "no other safe boundaries earn more" (shapes: [Shape; 3]) {
   })
 
   expect (earned - most_earnings(Crop.fit(fruit.weights, 1.0), offered, 1)).abs() < 0.01
+}
+
+// What a plan earns, and then what it keeps: the negative of its giveaway. More is better in both.
+fn score(size: TraySize, estimate: Estimate) -> (Int, F64) {
+  trays = F64(estimate.share) / F64(size.count)
+  (estimate.share * size.price.units / size.count, -trays * F64(estimate.surplus_mg))
+}
+
+// Works down from the heaviest size. best[floor] is the best score from the readings above `floor`.
+fn best_score(job: Job, offered: [TraySize]) -> (Int, F64) {
+  crop = Crop.fit(job.sample.weights, job.scale_error)
+  var best = List.filled(1001, (0, 0.0))
+  for size in reverse offered {
+    heavier = copy best
+    for from in size.permitted.from..size.permitted.below {
+      for below in from + 1..=size.permitted.below {
+        band = Band { from, below }
+        estimate = crop.estimate(band, size.count, size.promised_grams) else continue
+        if estimate.light_risk > job.policy.max_risk { continue }
+        (earned, kept) = score(size, estimate)
+        total = (earned + heavier[below].0, kept + heavier[below].1)
+        for floor in 0..=from {
+          if total > best[floor] { best[floor] = total }
+        }
+      }
+    }
+  }
+
+  best[0]
+}
+
+test "on whole jobs, the advice earns the most, and then gives away the least" (seed: u64) {
+  set_time_limit(120s)
+  job = Job.draw(seed)
+  offered = sizes.parse(job.sizes_csv())
+  scores = advise(job.sample, job.scale_error, offered, job.policy).sizes.map(each => {
+    if each.verdict is :pack(_, estimate) { score(each.size, estimate) } else { (0, 0.0) }
+  })
+
+  (most_earned, most_kept) = best_score(job, offered)
+  expect scores.sum(each => each.0) == most_earned
+
+  // Each size's giveaway is rounded down, by under a milligram in a billion fruit.
+  expect (scores.sum(each => each.1) - most_kept).abs() < F64(offered.size)
 }

@@ -1,3 +1,5 @@
+import ./packhouse { Job }
+
 const header = "size,count,promised_g,from_g,below_g,price\n"
 
 fn names(rows: Str) -> Text { parse(header + rows).map(size => size.name).join(" ") }
@@ -20,6 +22,26 @@ test "sizes are ordered by the fruit that they need" {
 
 test "a token promise doesn't put a size ahead of a lighter range" {
   expect names("big,30,1,115,130,9\nsmall,36,3600,90,115,9\n") == "small big"
+}
+
+test "sizes that need the same fruit are ordered by from_g, and then by name" {
+  expect names("a,36,3600,91,115,9\nc,30,3000,90,115,9\nb,18,1800,90,120,9\n") == "b c a"
+}
+
+test "every row is kept as it's written, and their order doesn't matter" (seed: u64) {
+  job = Job.draw(seed)
+  parsed = parse(job.sizes_csv())
+  expect parsed.size == job.sizes.size and job.sizes.all(size => parsed.has(size))
+  expect parse(Job { ..job, sizes: job.sizes.reversed() }.sizes_csv()) == parsed
+
+  // The weight of a full tray of the permitted fruit that comes nearest to the promise.
+  nearest = parsed.map(size => {
+    size.promised_grams.clamp(size.count * size.permitted.from, size.count * size.permitted.below)
+  })
+
+  for i in 1..parsed.size {
+    expect nearest[i - 1] * parsed[i].count <= nearest[i] * parsed[i - 1].count
+  }
 }
 
 test "mistakes are refused" {

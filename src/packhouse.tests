@@ -1,0 +1,70 @@
+// Made-up jobs for the tests: all that a packhouse gives the command.
+import random
+import ./advice { Policy, RiskLimit }
+import ./crop { ScaleError }
+import ./orchard { Orchard }
+import ./sample { Sample }
+import ./sizes { Price, TraySize }
+import ./weights { Band, FruitGrams }
+
+pub data Job {
+  sample: Sample,
+  scale_error: ScaleError,
+  sizes: List<TraySize>,  // in no order
+  policy: Policy,
+  lot_fruit: Int,
+}
+
+fn one_of<T: Copy>(edit rng: random.Rng, choices: [T]) -> T { choices[rng.below(choices.size)] }
+
+pub fn Job.draw(seed: u64) -> Job {
+  var rng = random.new(seed), weights = List<FruitGrams>(), drawn = List<TraySize>()
+  source = one_of(edit rng, Orchard.all)
+
+  // In whole grams, many fruit lie on a boundary.
+  steps_per_gram = one_of(edit rng, [1.0, 10.0])
+  for _ in 0..one_of(edit rng, [2, 12, 60, 300]) {
+    weights.push((source.pick(edit rng) * steps_per_gram).round() / steps_per_gram)
+  }
+
+  for i in 0..=rng.below(8) { drawn.push(draw_size(edit rng, "{i}")) }
+  Job {
+    sample: Sample { weights },
+    scale_error: one_of(edit rng, [0.0, 0.5, 1.5, 6.0]),
+    sizes: drawn,
+    policy: Policy {
+      max_risk: one_of(edit rng, [RiskLimit(0.01), 1, 2.5, 40]),
+      min_sampled: one_of(edit rng, [0, 1, 2, 5, 30]),
+    },
+    lot_fruit: one_of(edit rng, [1, 7200, 100_000, 50_000_000]),
+  }
+}
+
+// Ranges overlap, nest, leave gaps and miss the crop. A fruit's price is one of a few whole
+// numbers of cents, so that sizes often tie.
+fn draw_size(edit rng: random.Rng, name: Str) -> TraySize {
+  from = if rng.below(10) == 0 { 400 } else { 60 + rng.below(90) }
+  width = 1 + rng.below(40)
+  count = one_of(edit rng, [1, 4, 18, 25, 33, 42])
+  TraySize {
+    name,
+    count,
+    promised_grams: count * (from - 5 + rng.below(width + 8)) + rng.below(count),
+    permitted: Band { from, below: from + width },
+    price: Price.units(count * one_of(edit rng, [20, 21, 35])),
+  }
+}
+
+pub fn Job.sample_csv(self) -> Text {
+  "weight_g\n" + @sample.weights.map(grams => "{grams}\n").join("")
+}
+
+pub fn Job.sizes_csv(self) -> Text {
+  var text = "size,count,promised_g,from_g,below_g,price\n"
+  for size in @sizes {
+    text += "\"{size.name}\",{size.count},{size.promised_grams},"
+    text += "{size.permitted.from},{size.permitted.below},{size.price}\n"
+  }
+
+  text
+}
