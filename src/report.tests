@@ -1,0 +1,169 @@
+// The packhouse acts on the printed text, so these tests run main and read its report back.
+import server/scenarios { CommandResult, run_command }
+import ./crop { Crop }
+import ./main
+import ./packhouse { Job }
+import ./sizes
+import ./weights { Band }
+
+type Row = List<Text>
+
+// Cells are two or more spaces apart.
+fn cells(line: Str) -> Row {
+  line.split_text("  ").filter(cell => not cell.is_blank()).map(cell => Text(cell.trim()))
+}
+
+// The rows under a title, up to the next blank line.
+fn section(report: Str, title: Str) -> List<Row> {
+  found =
+    report.split_text("\n\n").first_where(part => part.starts_with("{title}\n")) else return []
+  found.lines()[1..].map(line => cells(line))
+}
+
+fn grams(text: Str) -> Int { text.to_int() else panic("{text} isn't a whole number") }
+
+// A printed figure is right to its last digit. The billionth allows for float rounding.
+fn shows(cell: Str, exact: F64, places: Int) -> Bool {
+  figure = cell.to_float() else return false
+  (cell.cut('.').1 else "").size == places
+    and (figure - exact).abs() <= 0.5 / F64(10.pow(places)) + 1e-9 * (1.0 + exact)
+}
+
+fn shows_percent(cell: Str, fraction: F64) -> Bool {
+  cell.strip_suffix("%") is some(figure) and shows(figure, 100.0 * fraction, 1)
+}
+
+fn sampled_in(job: Job, band: Band) -> Int {
+  job.sample.weights.count(weight => F64(band.from) <= weight and weight < F64(band.below))
+}
+
+fn mark_for(job: Job, band: Band) -> Row {
+  if sampled_in(job, band) < job.policy.min_sampled { ["uncertain"] } else { [] }
+}
+
+data Packed { size: TraySize, band: Band }
+
+// Checks that the settings give each reading one outlet, and returns the sizes that they pack.
+fn read_settings(report: Str, job: Job) -> List<Packed> {
+  rows = section(report, "GRADER SETTINGS")
+  expect rows[0] == ["Scale reading", "Goes to"]
+  if rows[1..] == [["any weight", "rejects"]] { return [] }
+
+  var reached = grams(rows[1][0].trim_prefix("under ").trim_suffix(" g")), packed = List<Packed>()
+  expect rows[1] == ["under {reached} g", "rejects"]
+  for row in rows[2..rows.size - 1] {
+    below = grams(row[0].trim_prefix("{reached} to under ").trim_suffix(" g"))
+    expect row[0] == "{reached} to under {below} g" and reached < below
+    band = Band { from: reached, below }
+    reached = below
+    if row[1..] == ["rejects"] { continue }
+
+    [size] = job.sizes.filter(each => row[1] == "size {each.name}") else panic("{row} has no size")
+    expect size.permitted.from <= band.from and band.below <= size.permitted.below
+    expect row[2..] == mark_for(job, band)
+    packed.push(Packed { size, band })
+  }
+
+  expect rows[rows.size - 1] == ["{reached} g and over", "rejects"]
+  packed
+}
+
+fn expect_figures(row: Row, share: F64, trays: F64, value: F64, surplus_kg: F64) {
+  expect shows_percent(row[1], share)
+  expect shows(row[2], trays, 1)
+  expect shows(row[3], value, 2)
+  expect shows(row[4], surplus_kg, 1)
+}
+
+// Asks Python afresh about the printed boundaries, and works each figure out from its answers.
+fn expect_packout(report: Str, job: Job, packed: [Packed]) {
+  rows = section(report, "EXPECTED FROM {job.lot_fruit.with_commas()} FRUIT")
+  expect rows.size == packed.size + 3
+  expect rows[0] == ["Size", "Fruit", "Trays", "Value", "Surplus kg", "g/tray", "Light", "Sampled"]
+
+  crop = Crop.fit(job.sample.weights, job.scale_error)
+  var all_share = 0.0, all_trays = 0.0, all_value = 0.0, all_kg = 0.0
+  for i, Packed { size, band } in packed {
+    estimate = crop.estimate(band, size.count, size.promised_grams) else panic("it has no fruit")
+    expect estimate.light_risk <= job.policy.max_risk
+
+    (share, tray_surplus) = (F64(estimate.share) / 1e9, F64(estimate.surplus_mg) / 1000.0)
+    trays = share * F64(job.lot_fruit) / F64(size.count)
+    (value, kg) = (trays * F64(size.price.units) / 100.0, trays * tray_surplus / 1000.0)
+    row = rows[i + 1]
+    expect row[0] == size.name and shows(row[5], tray_surplus, 0)
+    expect_figures(row, share, trays, value, kg)
+    expect row[6..8] == ["{estimate.light_risk}%", "{sampled_in(job, band)}"]
+    expect row[8..] == mark_for(job, band)
+
+    all_share += share
+    all_trays += trays
+    all_value += value
+    all_kg += kg
+  }
+
+  (total, rejects) = (rows[rows.size - 2], rows[rows.size - 1])
+  expect total.size == 5 and total[0] == "Packed"
+  expect_figures(total, all_share, all_trays, all_value, all_kg)
+  expect rejects.size == 2
+    and rejects[0] == "Rejects"
+    and shows_percent(rejects[1], 1.0 - all_share)
+}
+
+// The printed bands and reasons are the ones that the claims on `advise` are about.
+fn expect_verdicts(report: Str, job: Job, packed: [Packed]) {
+  var to_pack = List<Packed>(), left_out = List<Row>()
+  offered = sizes.parse(job.sizes_csv())
+  for advised in advice.advise(job.sample, job.scale_error, offered, job.policy).sizes {
+    why: Text = match advised.verdict {
+      :pack(band, _) => {
+        to_pack.push(Packed { size: advised.size, band })
+        continue
+      }
+      :skip(:no_fruit) => "no fruit is expected in its range"
+      :skip(:too_risky(least)) => "at best, {least}% of its trays would be light"
+      :skip(:others_earn_more) => "the crop earns at least as much without it"
+    }
+
+    row: Row = ["size {advised.size.name}", why]
+    left_out.push(row + mark_for(job, advised.size.permitted))
+  }
+
+  expect packed == to_pack
+  expect section(report, "NOT RECOMMENDED") == left_out
+}
+
+fn expect_footnotes(report: Str, job: Job) {
+  var notes =
+    "\n\nLight is the estimated share of light trays. The limit is {job.policy.max_risk}%.\n"
+  if report.contains("  uncertain\n") {
+    notes += "An uncertain size has fewer than {job.policy.min_sampled} sampled fruit. "
+    notes += "Weigh more before relying on it.\n"
+  }
+
+  expect report.ends_with(notes)
+}
+
+fn run_job(job: Job) -> CommandResult {
+  scenarios.write_file("sample", job.sample_csv())
+  scenarios.write_file("sizes", job.sizes_csv())
+  limits = "--max-risk {job.policy.max_risk} --min-sampled {job.policy.min_sampled}"
+  line = "--scale-error {job.scale_error} --fruit {job.lot_fruit}"
+  run_command("--sample sample --sizes sizes {line} {limits}")
+}
+
+fn expect_true_report(job: Job) {
+  scenarios.run(main.main, autostart: false, () => {
+    outcome = run_job(job)
+    packed = read_settings(outcome.stdout, job)
+    expect_packout(outcome.stdout, job, packed)
+    expect_verdicts(outcome.stdout, job, packed)
+    expect_footnotes(outcome.stdout, job)
+    expect outcome.exit_code == if packed.is_empty() { 1 } else { 0 }
+  })
+}
+
+test "every boundary, name, mark and figure reads back from the report" (seed: u64) with scenarios {
+  set_time_limit(120s)
+  expect_true_report(Job.draw(seed))
+}
