@@ -1,8 +1,10 @@
 // The packhouse acts on the printed text, so these tests run main and read its report back.
 import server/scenarios { CommandResult, run_command }
+import ./advice { Policy }
 import ./crop { Crop }
 import ./main
 import ./packhouse { Job }
+import ./sample { Sample }
 import ./sizes
 import ./weights { Band }
 
@@ -152,9 +154,10 @@ fn run_job(job: Job) -> CommandResult {
   run_command("--sample sample --sizes sizes {line} {limits}")
 }
 
-fn expect_true_report(job: Job) {
+// Runs `typed`, and expects the report for `job`.
+fn expect_true_report(typed: Job, job: Job) {
   scenarios.run(main.main, autostart: false, () => {
-    outcome = run_job(job)
+    outcome = run_job(typed)
     packed = read_settings(outcome.stdout, job)
     expect_packout(outcome.stdout, job, packed)
     expect_verdicts(outcome.stdout, job, packed)
@@ -165,5 +168,32 @@ fn expect_true_report(job: Job) {
 
 test "every boundary, name, mark and figure reads back from the report" (seed: u64) with scenarios {
   set_time_limit(120s)
-  expect_true_report(Job.draw(seed))
+  job = Job.draw(seed)
+  expect_true_report(job, job)
+}
+
+// A spreadsheet's cell may hold a line break or a no-break space, and a pasted one unseen marks.
+test "an oddly typed name can't fake a mark or a row" with scenarios {
+  (typed, printed) = each(
+    ("39  uncertain", "39 uncertain"),
+    ("39\u{a0}\u{a0}uncertain", "39 uncertain"),
+    ("large\n\n1 to under 9 g  size b", "large 1 to under 9 g size b"),
+    ("gold\t36\u{200e}", "gold 36"),
+    ("größe 果", "größe 果"),
+    ("Packed", "Packed"),
+    ("rejects", "rejects"),
+  )
+
+  expect_true_report(job_with_name(typed), job_with_name(printed))
+}
+
+fn job_with_name(name: Str) -> Job {
+  permitted = Band { from: 90, below: 110 }
+  Job {
+    sample: Sample { weights: [100.0, 101.0] },
+    scale_error: 1.0,
+    sizes: [TraySize { name, count: 30, promised_grams: 2900, permitted, price: 9 }],
+    policy: Policy { max_risk: 1, min_sampled: 2 },
+    lot_fruit: 1000,
+  }
 }

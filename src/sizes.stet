@@ -1,5 +1,6 @@
 // The sizes of tray that the exporter sells.
 import csv
+import unicode
 import ./sheet { Invalid }
 import ./weights { Band, Boundary }
 
@@ -32,10 +33,12 @@ Row is csv.Csv
 pub fn parse(text: Str) -> List<TraySize> {
   var sizes = List<TraySize>(), names = Set<Text>()
   for row in sheet.rows<Row>(text) {
-    if names.has(row.size) { fail Invalid { message: "size {row.size} is listed twice" } }
-    names.add(row.size)
+    name = printed_name(row.size)
+    if name.is_empty() { fail Invalid { message: "a size's name can't be blank" } }
+    if names.has(name) { fail Invalid { message: "size {name} is listed twice" } }
+    names.add(name)
     sizes.push(TraySize {
-      name: row.size,
+      name,
       count: row.count,
       promised_grams: row.promised_g,
       permitted: Band { from: row.from_g, below: row.below_g },
@@ -45,6 +48,13 @@ pub fn parse(text: Str) -> List<TraySize> {
 
   if sizes.is_empty() { fail Invalid { message: "no sizes are listed" } }
   sizes.sorted_by(size => (size.ideal_grams(), size.permitted.from, size.name[..]))
+}
+
+// The report's columns are two spaces apart, so a name with a wider gap could pass for a name and a
+// mark. And names that differ only in what isn't printed would look like one size.
+fn printed_name(typed: Str) -> Text {
+  words = unicode.split_where(typed, c => c.is_space() or c.is_unsafe_to_print())
+  words.filter(word => not word.is_empty()).join(" ")
 }
 
 // The permitted fruit weight that comes nearest to filling a tray exactly. Ranges alone can't put

@@ -44,6 +44,12 @@ test "every row is kept as it's written, and their order doesn't matter" (seed: 
   }
 }
 
+test "a name that would print as another's, or as nothing, is refused" {
+  (unseen, rest) = (each("\u{a0}", "\u{200e}", "\u{1b}"), ",36,3600,90,115,9\n")
+  expect refusal("a{rest}a{unseen}{rest}") == "size a is listed twice"
+  expect refusal("{unseen}{rest}") == "a size's name can't be blank"
+}
+
 test "mistakes are refused" {
   expect refusal("") == "no sizes are listed"
   expect refusal("a,36,3600,90,115,9\na,30,3600,110,130,9\n") == "size a is listed twice"
