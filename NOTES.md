@@ -9,6 +9,9 @@
   added to the sample's spread. That error is taken to be a standard deviation in grams, with no bias.
 - **What risk is permitted, and how few fruit are too few?** The spec gives no numbers. They are
   options, which default to 1% of each size's trays and to fewer than 30 fruit.
+- **Do you sell small packs, or grade blended crops?** A tray's weight is taken to be normal, and the
+  sample is smoothed. For those the estimated risk can be several times too low or too high, and the
+  report doesn't warn of it. README.md has figures. Rule 3 limits the estimate, not the true risk.
 - **Does fruit lose weight before it's sold?** No loss is allowed for. Add it to the promised weight.
 
 ## Rules that must always hold

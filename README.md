@@ -70,6 +70,27 @@ example's and a limit of 1%, sizes that weren't marked uncertain had a true risk
 but a quarter were over the limit, and the worst was 2.7%. The worst uncertain size was 22%. Even
 with 3,000 fruit, one unmarked size reached 9%. If light trays are costly, set a lower limit.
 
+**Small packs are estimated less well,** since a few fruit don't add up to a bell curve. Near the
+middle of a crop, a true risk of about 1% was overstated by up to 4.5 points for single fruit, 0.7
+for packs of four and 0.3 for trays of 18. That rejects fruit that could have been packed. But the
+risk is understated where a band has a few fruit far lighter than the rest, and it can be
+understated where a crop has two peaks, which smoothing blurs. These samples were spread evenly
+through their crops, so none of this is bad luck:
+
+| Crop, as mean ± deviation | Sampled | Pack | Band | Estimated light | Packed light |
+|-|-:|-|-|-:|-:|
+| 110 ± 18 g | 5,000 | 1 fruit, 100 g | 105 to 129 g | 0.9% | 0.0% |
+| 105 ± 15 g | 5,000 | 1 fruit, 72 g | 60 to 105 g | 0.9% | 2.6% |
+| 120 ± 5 g, with 2% near 70 g | 5,000 | 4 fruit, 433 g | 50 to 140 g | 0.6% | 4.9% |
+| The same | 5,000 | 22 fruit, 2,517 g | 50 to 140 g | 0.6% | 1.8% |
+| 125 ± 10 g, with a third 85 ± 8 g | 300 | 39 fruit, 3,450 g | 85 to 95 g | 0.8% | 3.9% |
+| The same, and one typed as 1,000 g | 101 | 36 fruit, 3,550 g | 95 to 105 g | 0.5% | 16.0% |
+
+Only the last has few enough fruit in its band to be marked uncertain. So keep each size's range
+narrow, run unlike orchards separately, and check the sample for typing mistakes. On a crop with one
+peak, one outlier among 20 to 100 fruit does less harm: shares were within 15%, and the estimated
+risk was 0.4 to 1.25 times the true one.
+
 ## What's proved
 These hold whatever Python answers.
 - The grader settings' boundaries are increasing whole grams, and every reading goes to exactly one

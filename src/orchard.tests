@@ -8,13 +8,15 @@ pub fn normal(edit rng: random.Rng) -> F64 {
   radius * (tau * rng.float()).cos()
 }
 
-pub type Orchard = bell | skewed | blended
+pub type Orchard = bell | broad | skewed | blended | runty
 
 pub fn Orchard.pick(self, edit rng: random.Rng) -> F64 {
   z = normal(edit rng)
   match self {
     :bell => 105.0 + 15.0 * z
+    :broad => 110.0 + 18.0 * z
     :skewed => 100.0 * (0.25 * z).exp()
     :blended => if rng.below(3) == 0 { 85.0 + 8.0 * z } else { 125.0 + 10.0 * z }
+    :runty => if rng.below(50) == 0 { 70.0 + 5.0 * z } else { 120.0 + 5.0 * z }
   }
 }

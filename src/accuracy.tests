@@ -1,0 +1,120 @@
+// Sets Python's estimates beside trays that are packed one by one, where the estimates are weakest.
+// The samples are evenly spaced through the crop, so a miss is the method's and not bad luck.
+import random
+import ./crop { Crop, Estimate, whole_crop }
+import ./orchard { Orchard }
+import ./weights { Band, FruitGrams }
+
+const picked = 100_000
+const scale_error = 1.5
+
+// Returns the fruit from the lightest to the heaviest.
+fn harvest(source: Orchard) -> List<F64> {
+  var rng = random.new(1), fruit = List<F64>()
+  for _ in 0..picked { fruit.push(source.pick(edit rng)) }
+  fruit.sorted_by(grams => grams)
+}
+
+fn even_sample(fruit: [F64], sampled: Int) -> List<FruitGrams> {
+  List.filled_by(sampled, i => FruitGrams(fruit[(2 * i + 1) * fruit.size / (2 * sampled)]))
+}
+
+// The share of the fruit that a band took, and the weights of trays filled from them, in order.
+data Packing { share: F64, trays: List<F64> }
+
+fn pack(fruit: [F64], band: Band, count: Int) -> Packing {
+  var rng = random.new(2), graded = List<F64>(), trays = List.filled(50_000, 0.0)
+  for grams in fruit {
+    if band.holds(grams + scale_error * orchard.normal(edit rng)) { graded.push(grams) }
+  }
+
+  for edit tray in trays {
+    for _ in 0..count { tray += graded[rng.below(graded.size)] }
+  }
+
+  Packing { share: F64(graded.size) / F64(fruit.size), trays: trays.sorted_by(grams => grams) }
+}
+
+fn Packing.light_percent(self, promised: Int) -> F64 {
+  100.0 * F64(@trays.count(grams => grams < F64(promised))) / F64(@trays.size)
+}
+
+fn Packing.surplus(self, promised: Int) -> F64 {
+  @trays.sum(grams => max(grams - F64(promised), 0.0)) / F64(@trays.size)
+}
+
+// The highest promise that leaves at most 1% of the trays light.
+fn Packing.tight_promise(self) -> Int {
+  @trays[@trays.size / 100].floor().to_int() else panic("a tray weighs a few kilograms at most")
+}
+
+fn estimate(sample: [FruitGrams], band: Band, count: Int, promised: Int) -> Estimate {
+  Crop.fit(sample, scale_error).estimate(band, count, promised) else panic("the band has fruit")
+}
+
+fn Packing.share_error(self, found: Estimate) -> F64 {
+  (F64(found.share) / F64(whole_crop) / @share - 1.0).abs()
+}
+
+const bands = [Band { from: 112, below: 124 }, Band { from: 90, below: 130 }]
+
+// A few fruit don't add up to a bell curve. In these bands that overstates the risk, by up to the
+// points beside each count. The other margins are for the noise in packing.
+test "near a crop's middle, a small pack's risk is overstated, and its other figures are right" {
+  set_time_limit(120s)
+  fruit = harvest(each(Orchard.bell, :skewed))
+  for (count, most_over) in [(1, 4.5), (2, 1.7), (4, 0.7), (6, 0.5), (10, 0.4), (18, 0.3)] {
+    for band in bands {
+      packed = pack(fruit, band, count)
+      promised = packed.tight_promise()
+      found = estimate(even_sample(fruit, 5000), band, count, promised)
+      expect -0.15 < F64(found.light_risk) - packed.light_percent(promised) < most_over
+      expect packed.share_error(found) < 0.01
+      expect (F64(found.surplus_mg) / 1000.0 - packed.surplus(promised)).abs() < 1.0
+    }
+  }
+}
+
+// The outliers are a slipped decimal point each way, a runt and two fruit weighed as one.
+test "on a crop with one peak, an outlier in a small sample doesn't spoil the estimates" {
+  set_time_limit(120s)
+  (fruit, band) = (harvest(each(Orchard.bell, :skewed)), bands[each(0..2)])
+  packed = pack(fruit, band, 30)
+  promised = packed.tight_promise()
+  for (sampled, most_error) in [(20, 0.15), (40, 0.08), (100, 0.05)] {
+    for outlier in [11.0, 60.0, 250.0, 1000.0] {
+      var sample = even_sample(fruit, sampled)
+      sample.push(outlier)
+      found = estimate(sample, band, 30, promised)
+      expect packed.share_error(found) < most_error
+      expect 0.4 < F64(found.light_risk) / packed.light_percent(promised) < 1.25
+      expect (F64(found.surplus_mg) / 1000.0 / packed.surplus(promised) - 1.0).abs() < 0.2
+    }
+  }
+}
+
+// Returns the percent of light trays that's estimated, and the percent that's packed.
+fn light_trays(
+  source: Orchard,
+  sampled: Int,
+  outliers: [FruitGrams],
+  count: Int,
+  promised: Int,
+  band: Band,
+) -> Text {
+  fruit = harvest(source)
+  found = estimate(even_sample(fruit, sampled) + outliers, band, count, promised)
+  packed = pack(fruit, band, count).light_percent(promised)
+  "{F64(found.light_risk).to_fixed(1)} {packed.to_fixed(1)}"
+}
+
+// These are the method's known misses, and not what's wanted of it. README.md warns of each with
+// these figures, so change both together.
+test light_trays {
+  :broad, 5000, [], 1, 100, Band { from: 105, below: 129 }         => "0.9 0.0"
+  :bell, 5000, [], 1, 72, Band { from: 60, below: 105 }            => "0.9 2.6"
+  :runty, 5000, [], 4, 433, Band { from: 50, below: 140 }          => "0.6 4.9"
+  :runty, 5000, [], 22, 2517, Band { from: 50, below: 140 }        => "0.6 1.8"
+  :blended, 300, [], 39, 3450, Band { from: 85, below: 95 }        => "0.8 3.9"
+  :blended, 100, [1000.0], 36, 3550, Band { from: 95, below: 105 } => "0.5 16.0"
+}
