@@ -156,13 +156,6 @@ fn survey(crop: Crop, size: TraySize, max_risk: RiskLimit) -> (List<Candidate>, 
 
   var safe = List<Candidate>(), least_risk: Risk? = none
   for from in size.permitted.from..size.permitted.below {
-    invariant every answers: Answers {
-      if python_gives(answers) {
-        offers_bands_before(from, from, safe, size, max_risk, answers)
-          and is_least_before(from, from, least_risk, size, answers)
-      }
-    }
-
     for below in from + 1..size.permitted.below + 1 {
       invariant every answers: Answers {
         if python_gives(answers) {

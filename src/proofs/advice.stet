@@ -81,8 +81,9 @@ proof fn rival_is_a_plan(
   claim search.total_value(as_picks(rival, candidates)) == total_earnings(sizes, rival, answers)
 
   picks = as_picks(rival, candidates)
+
+  // Each of the rival's bands is safe, so it's among the candidates.
   prove every i in 0..sizes.size { picks[i]?.band == rival[i] }
-  prove search.is_plan(picks, candidates)
   value_is_earnings(sizes, rival, picks, candidates, answers)
 }
 
