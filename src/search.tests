@@ -17,6 +17,8 @@ test "a size with no candidates is left out, and its neighbours are kept" {
 test "a tie goes to the least giveaway, and then to the higher boundaries" {
   expect best_plan([[offer(80, 90, 5, 1), offer(85, 95, 5, 2)]]) == [offer(80, 90, 5, 1)]
   expect best_plan([[offer(80, 90, 5), offer(85, 95, 5), offer(80, 95, 5)]]) == [offer(85, 95, 5)]
+  expect best_plan([[offer(80, 90, 5), offer(80, 95, 5)]]) == [offer(80, 95, 5)]
+  expect best_plan([[offer(80, 95, 5), offer(85, 90, 5), offer(82, 95, 5)]]) == [offer(82, 95, 5)]
 }
 
 // With so few values, bands often overlap, touch and tie.
