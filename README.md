@@ -92,17 +92,35 @@ peak, one outlier among 20 to 100 fruit does less harm: shares were within 15%, 
 risk was 0.4 to 1.25 times the true one.
 
 ## What's proved
-These hold whatever Python answers.
+These hold whatever Python answers. So they're about estimated risk, and not about true risk.
 - The grader settings' boundaries are increasing whole grams, and every reading goes to exactly one
   size or to rejects. Each size gets its recommended band, and nothing else.
 - No recommended size has an estimated risk above the limit, or a band outside its permitted range.
-- A recommended size is uncertain exactly when too few sampled fruit lie in its band.
-- No other choice among the bands offered to the search is worth more, with the sizes in the same order.
+  That estimate is Python's answer for that band, with that size's count and promised weight, from
+  your sample and scale error.
+- A size is uncertain exactly when too few sampled fruit lie in its band, or in its permitted range
+  if it's left out.
+- The advice is worked out from the parsed files and your options, and a run that succeeds prints
+  that advice's report and nothing else.
+
+These also suppose that Python always gives one question the same answer.
+- No other boundaries that keep each size in its range and within the limit are expected to earn more,
+  with the sizes in the same order. For this, a fruit's price is rounded down to a billionth of a
+  cent, and a band in which Python expects no fruit doesn't count.
+- If a size is left out for having no fruit or no safe band, that's so, and the risk that's given is
+  the least of all its bands. Any other size that's left out does have a safe band.
+
+The proofs start after the files are parsed, and stop before the advice and the settings become text.
+They don't rule out a crash.
 
 ## What's only tested
-- Python's estimates, against textbook values and a simulated packing line. Each answer's range is
-  checked at run time.
-- That the search is offered every safe band, with its own estimate and value, how it breaks ties,
-  and that its choice is the one recommended.
-- Reading the files, putting the sizes in order, the reasons for leaving a size out, and the report's
-  totals and text.
+- Python's estimates, against textbook values and against packed trays of 1 to 42 fruit, and with
+  outliers in small samples. The misses above are among the tests. So is its giving one question the
+  same answer.
+- That ties go to the least giveaway, against a plain model on drawn jobs, and then to the higher
+  boundaries, on a few examples.
+- The report's text. On drawn jobs, every boundary, name, mark, figure and reason is read back from it.
+- Reading the files and the options, putting the sizes in order, and the exit codes.
+
+## What's checked at run time
+Each input and each of Python's answers is checked to be in its range.
