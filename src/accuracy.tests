@@ -1,8 +1,11 @@
 // Sets Python's estimates beside trays that are packed one by one, where the estimates are weakest.
 // The samples are evenly spaced through the crop, so a miss is the method's and not bad luck.
 import random
+import ./advice { Policy }
 import ./crop { Crop, Estimate, whole_crop }
 import ./orchard { Orchard }
+import ./sample { Sample }
+import ./sizes { TraySize }
 import ./weights { Band, FruitGrams }
 
 const picked = 100_000
@@ -91,6 +94,20 @@ test "on a crop with one peak, an outlier in a small sample doesn't spoil the es
       expect (F64(found.surplus_mg) / 1000.0 / packed.surplus(promised) - 1.0).abs() < 0.2
     }
   }
+}
+
+// Taking the whole range would leave 1.8% of the trays of 22 light, and 4.9% of the packs of four.
+test "a few runts in a wide range don't take the recommended band over the limit" {
+  (count, promised_grams) = each((22, 2517), (4, 433))
+  (fruit, permitted) = (harvest(:runty), Band { from: 50, below: 140 })
+  size = TraySize { name: "a", count, promised_grams, permitted, price: 9 }
+  weighed = Sample { weights: even_sample(fruit, 5000) }
+  advised = advice.advise(weighed, scale_error, [size], Policy { max_risk: 1, min_sampled: 30 })
+  band = advised.bands()[0] else panic("the size is safe without the runts")
+
+  packed = pack(fruit, band, count)
+  expect packed.light_percent(promised_grams) <= 1.0
+  expect packed.share > 0.97
 }
 
 // Returns the percent of light trays that's estimated, and the percent that's packed.
