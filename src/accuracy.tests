@@ -96,6 +96,27 @@ test "on a crop with one peak, an outlier in a small sample doesn't spoil the es
   }
 }
 
+// The bands lean both ways, and take in tails, valleys and runts. Every fruit is weighed, but even
+// so, smoothing hides about a quarter of the risk between a blended crop's peaks.
+test "in any band of any crop, the estimate misses few of the light trays" {
+  set_time_limit(120s)
+  source = each(Orchard.all)
+  (fruit, least_for_trays) = (harvest(source), if source is :blended { 0.7 } else { 0.8 })
+  crop = Crop.fit(even_sample(fruit, picked), scale_error)
+  for from in 50..130 by 20 {
+    for below in from + 20..170 by 20 {
+      band = Band { from, below }
+      if fruit.count(grams => band.holds(grams)) < picked / 20 { continue }
+      for (count, least_found) in [(36, least_for_trays), (18, least_for_trays), (4, 0.5)] {
+        packed = pack(fruit, band, count)
+        promised = packed.tight_promise()
+        found = crop.estimate(band, count, promised) else panic("the band has fruit")
+        expect F64(found.light_risk) >= least_found * packed.light_percent(promised)
+      }
+    }
+  }
+}
+
 // Taking the whole range would leave 1.8% of the trays of 22 light, and 4.9% of the packs of four.
 test "a few runts in a wide range don't take the recommended band over the limit" {
   (count, promised_grams) = each((22, 2517), (4, 433))
