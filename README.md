@@ -29,9 +29,9 @@ under 72 g          rejects
 
 EXPECTED FROM 100,000 FRUIT
 Size     Fruit   Trays     Value  Surplus kg  g/tray  Light  Sampled
-42        6.1%   144.7    882.77         8.2      57  0.61%       15  uncertain
-39       15.4%   394.1   3231.42        19.6      50  0.59%       47
-36       27.7%   768.7   7379.78        41.5      54  0.75%       88
+42        6.1%   144.7    882.77         8.2      57  0.72%       15  uncertain
+39       15.4%   394.1   3231.42        19.6      50  0.63%       47
+36       27.7%   768.7   7379.78        41.5      54  0.76%       88
 33       14.6%   442.2   4598.70        25.4      57  0.01%       42
 30       23.4%   779.1   8570.52        51.3      66  0.89%       70
 27        4.9%   182.1   2057.85         7.0      38  0.14%       16  uncertain
@@ -63,26 +63,26 @@ The exit code is 1 if no size can be recommended, 2 for bad input, and 3 if the 
 
 ## How far to trust the estimates
 src/crop.py uses `statistics.NormalDist` to smooth the sample, to add the scale's error, and to treat
-a tray's weight as normal. It assumes that a size's fruit are well mixed before they reach the trays.
+a tray's weight as normal. It raises the risk where a band has a few fruit far lighter than the rest.
+It assumes that a size's fruit are well mixed before they reach the trays.
 
-The risk has no margin for the luck of the sample. In 40 trials with 300 fruit from a crop like the
-example's and a limit of 1%, sizes that weren't marked uncertain had a true risk of 0.5% on average,
-but a quarter were over the limit, and the worst was 2.7%. The worst uncertain size was 22%. Even
-with 3,000 fruit, one unmarked size reached 9%. If light trays are costly, set a lower limit.
+The risk has no margin for the luck of the sample. In 100 trials with 300 fruit from a crop like the
+example's and a limit of 1%, sizes that weren't marked uncertain had a true risk of 0.4% on average,
+but a sixth were over the limit, and the worst was 3.3%. The worst uncertain size was 85%. Even with
+3,000 fruit, a tenth of the unmarked sizes were over. If light trays are costly, set a lower limit.
 
-**Small packs are estimated less well,** since a few fruit don't add up to a bell curve. Near the
-middle of a crop, a true risk of about 1% was overstated by up to 4.5 points for single fruit, 0.7
-for packs of four and 0.3 for trays of 18. That rejects fruit that could have been packed. But the
-risk is understated where a band has a few fruit far lighter than the rest, and it can be
-understated where a crop has two peaks, which smoothing blurs. These samples were spread evenly
-through their crops, so none of this is bad luck:
+**Small packs and blended crops are estimated less well.** A few fruit don't add up to a bell curve.
+Near the middle of a crop, a true risk of about 1% was overstated by up to 4.5 points for single
+fruit, 0.7 for packs of four and 0.3 for trays of 18, and among its heaviest fruit by up to 27, 3.4
+and 1. That rejects fruit that could have been packed. But the risk is understated where one runt
+makes a small pack light, and it can be understated where a crop has two peaks, which smoothing
+blurs. These samples were spread evenly through their crops, so none of this is bad luck:
 
 | Crop, as mean ± deviation | Sampled | Pack | Band | Estimated light | Packed light |
 |-|-:|-|-|-:|-:|
 | 110 ± 18 g | 5,000 | 1 fruit, 100 g | 105 to 129 g | 0.9% | 0.0% |
-| 105 ± 15 g | 5,000 | 1 fruit, 72 g | 60 to 105 g | 0.9% | 2.6% |
-| 120 ± 5 g, with 2% near 70 g | 5,000 | 4 fruit, 433 g | 50 to 140 g | 0.6% | 4.9% |
-| The same | 5,000 | 22 fruit, 2,517 g | 50 to 140 g | 0.6% | 1.8% |
+| 120 ± 5 g, with 2% near 70 g | 5,000 | 4 fruit, 433 g | 50 to 140 g | 3.5% | 4.9% |
+| The same | 5,000 | 4 fruit, 433 g | 71 to 140 g | 0.8% | 1.5% |
 | 125 ± 10 g, with a third 85 ± 8 g | 300 | 39 fruit, 3,450 g | 85 to 95 g | 0.8% | 3.9% |
 | The same, and one typed as 1,000 g | 101 | 36 fruit, 3,550 g | 95 to 105 g | 0.5% | 16.0% |
 
@@ -114,9 +114,9 @@ The proofs start after the files are parsed, and stop before the advice and the 
 They don't rule out a crash.
 
 ## What's only tested
-- Python's estimates, against textbook values and against packed trays of 1 to 42 fruit, and with
-  outliers in small samples. The misses above are among the tests. So is its giving one question the
-  same answer.
+- Python's estimates, against textbook values and against packed trays of 1 to 42 fruit, in bands
+  all through five crops, and with outliers in small samples. The table's misses are among the tests.
+  So is its giving one question the same answer.
 - That ties go to the least giveaway, against a plain model on drawn jobs, and then to the higher
   boundaries, on a few examples.
 - The report's text. On drawn jobs, every boundary, name, mark, figure and reason is read back from it.

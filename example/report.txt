@@ -14,9 +14,9 @@ under 72 g          rejects
 
 EXPECTED FROM 100,000 FRUIT
 Size     Fruit   Trays     Value  Surplus kg  g/tray  Light  Sampled
-42        6.1%   144.7    882.77         8.2      57  0.61%       15  uncertain
-39       15.4%   394.1   3231.42        19.6      50  0.59%       47
-36       27.7%   768.7   7379.78        41.5      54  0.75%       88
+42        6.1%   144.7    882.77         8.2      57  0.72%       15  uncertain
+39       15.4%   394.1   3231.42        19.6      50  0.63%       47
+36       27.7%   768.7   7379.78        41.5      54  0.76%       88
 33       14.6%   442.2   4598.70        25.4      57  0.01%       42
 30       23.4%   779.1   8570.52        51.3      66  0.89%       70
 27        4.9%   182.1   2057.85         7.0      38  0.14%       16  uncertain

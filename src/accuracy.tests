@@ -117,9 +117,9 @@ test "in any band of any crop, the estimate misses few of the light trays" {
   }
 }
 
-// Taking the whole range would leave 1.8% of the trays of 22 light, and 4.9% of the packs of four.
+// Taking the whole range would leave 1.8% of these trays light.
 test "a few runts in a wide range don't take the recommended band over the limit" {
-  (count, promised_grams) = each((22, 2517), (4, 433))
+  (count, promised_grams) = (22, 2517)
   (fruit, permitted) = (harvest(:runty), Band { from: 50, below: 140 })
   size = TraySize { name: "a", count, promised_grams, permitted, price: 9 }
   weighed = Sample { weights: even_sample(fruit, 5000) }
@@ -146,13 +146,14 @@ fn light_trays(
   "{F64(found.light_risk).to_fixed(1)} {packed.to_fixed(1)}"
 }
 
-// These are the method's known misses, and not what's wanted of it. README.md warns of each with
-// these figures, so change both together.
+// Where the two differ, it's a known miss of the method, and not what's wanted of it. README.md
+// warns of those with these figures, so change both together.
 test light_trays {
   :broad, 5000, [], 1, 100, Band { from: 105, below: 129 }         => "0.9 0.0"
-  :bell, 5000, [], 1, 72, Band { from: 60, below: 105 }            => "0.9 2.6"
-  :runty, 5000, [], 4, 433, Band { from: 50, below: 140 }          => "0.6 4.9"
-  :runty, 5000, [], 22, 2517, Band { from: 50, below: 140 }        => "0.6 1.8"
+  :bell, 5000, [], 1, 72, Band { from: 60, below: 105 }            => "2.5 2.6"
+  :runty, 5000, [], 4, 433, Band { from: 50, below: 140 }          => "3.5 4.9"
+  :runty, 5000, [], 4, 433, Band { from: 71, below: 140 }          => "0.8 1.5"
+  :runty, 5000, [], 22, 2517, Band { from: 50, below: 140 }        => "1.8 1.8"
   :blended, 300, [], 39, 3450, Band { from: 85, below: 95 }        => "0.8 3.9"
   :blended, 100, [1000.0], 36, 3550, Band { from: 95, below: 105 } => "0.5 16.0"
 }

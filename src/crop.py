@@ -19,6 +19,7 @@ WHOLE_CROP = 1_000_000_000  # whole_crop in crop.stet
 LEAST_SHARE = 1e-6  # Below this, float rounding would swamp a band's variance.
 LEAST_BANDWIDTH = 0.5  # Weights that were recorded in whole grams mustn't look like spikes.
 REACH = 9  # A float can't tell what lies beyond this many standard deviations from nothing.
+STANDARD = NormalDist()
 
 
 def smooth(weights: list[float]) -> list[tuple[NormalDist, float]]:
@@ -41,26 +42,50 @@ def smooth(weights: list[float]) -> list[tuple[NormalDist, float]]:
     ]
 
 
-def moments_below(fruit: NormalDist, reading: NormalDist, grams: int) -> tuple[float, float, float]:
-    """Integrates 1, the true weight and its square, over the fruit that read less than `grams`."""
+def moments_below(fruit: NormalDist, reading: NormalDist, grams: int) -> tuple[float, ...]:
+    """Integrates powers 0 to 3 of the true weight, over the fruit that read less than `grams`."""
     share = reading.cdf(grams)
-    offset = -fruit.variance * reading.pdf(grams)
-    squared_offset = fruit.variance * (share + offset * (grams - fruit.mean) / reading.variance)
+
+    # These are powers of a weight's offset from the mean. `slope` is the part of a reading's offset
+    # that's expected to be real, so `edge` is the offset of the fruit that read just `grams`.
+    slope = fruit.variance / reading.variance
+    edge = slope * (grams - fruit.mean)
+    first = -fruit.variance * reading.pdf(grams)
+    second = fruit.variance * share + first * edge
+    third = first * (edge**2 + fruit.variance * (3 - slope))
+
+    mean = fruit.mean
     return (
         share,
-        fruit.mean * share + offset,
-        fruit.mean**2 * share + 2 * fruit.mean * offset + squared_offset,
+        mean * share + first,
+        mean**2 * share + 2 * mean * first + second,
+        mean**3 * share + 3 * mean**2 * first + 3 * mean * second + third,
     )
 
 
+def light_risk(excess: NormalDist, skewness: float) -> float:
+    """Returns the chance that a tray's excess over its promise is negative."""
+    margin = excess.mean / excess.stdev
+
+    # A few very light fruit make more trays light than a bell curve would. The normal power
+    # approximation finds the margin at which a bell curve has that risk, and holds beyond one
+    # deviation. A few very heavy fruit get no credit, since they do nothing for the other trays.
+    if skewness < 0 and margin > 1:
+        lean = -skewness
+        margin = (lean + 6 * margin) / (3 + math.sqrt(9 + lean**2 + 6 * lean * margin))
+    return STANDARD.cdf(-margin)
+
+
 class Crop:
-    def __init__(self, shares: list[float], weights: list[float], squares: list[float]):
+    def __init__(
+        self, shares: list[float], weights: list[float], squares: list[float], cubes: list[float]
+    ):
         """Each list has one of the whole crop's `moments_below`, for every whole gram."""
-        self.shares, self.weights, self.squares = shares, weights, squares
+        self.shares, self.weights, self.squares, self.cubes = shares, weights, squares, cubes
 
     @staticmethod
     def fit(weights: list[float], scale_error: float) -> Crop:
-        steps = [[0.0] * (MAX_GRAMS + 1) for _ in range(3)]
+        steps = [[0.0] * (MAX_GRAMS + 1) for _ in range(4)]
         for fruit, share in smooth(weights):
             reading = fruit + NormalDist(0, scale_error)
             first = max(math.floor(reading.mean - REACH * reading.stdev), 0)
@@ -79,13 +104,15 @@ class Crop:
 
         mean = (self.weights[high] - self.weights[low]) / share
         variance = (self.squares[high] - self.squares[low]) / share - mean**2
+        cube = (self.cubes[high] - self.cubes[low]) / share
+        skewness = (cube - 3 * mean * variance - mean**3) / variance**1.5
 
         # A tray adds up many independent fruit, so its weight is close to normal.
         excess = NormalDist(count * mean - promised_grams, math.sqrt(count * variance))
-        risk = excess.cdf(0)
+        risk = light_risk(excess, skewness / math.sqrt(count))
 
         # A light tray counts as giving away nothing. It doesn't make up for a heavy one.
-        surplus = excess.mean * (1 - risk) + excess.variance * excess.pdf(0)
+        surplus = excess.mean * (1 - excess.cdf(0)) + excess.variance * excess.pdf(0)
         return Estimate(
             # Rounding at the boundaries makes the shares of neighbouring bands add up exactly.
             share=round(self.shares[high] * WHOLE_CROP) - round(self.shares[low] * WHOLE_CROP),
