@@ -44,6 +44,11 @@ test "where a fruit earns the same in either size, it goes where less is given a
   expect bands("a,36,3000,90,115,12\nb,30,3000,105,130,10") == "90..105 105..130"
 }
 
+test "a cheap size takes the fruit above a dear one's range, whatever it's called" {
+  cheap = each("a", "c")
+  expect bands("{cheap},36,3550,95,150,8\nb,36,3550,95,110,10") == "95..110 110..150"
+}
+
 test "a size that isn't packed has a reason" {
   expect advice_for("a,10,3000,300,400,10")[0].verdict == :skip(:no_fruit)
   expect advice_for("a,36,3600,80,95,10")[0].verdict == :skip(:too_risky(100))
