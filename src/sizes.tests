@@ -44,6 +44,26 @@ test "every row is kept as it's written, and their order doesn't matter" (seed: 
   }
 }
 
+// With so few values, sizes often tie on all but one of their terms.
+type Few = Int where 1 <= it <= 2
+type Terms { count: Few, need: Few, from: Few, below: Few, price: Few }
+
+// The sizes in their order on the line, without the names that they were given.
+fn nameless_line(all: [Terms], name_of: fn(Int) -> Int) -> List<TraySize> {
+  var text = Text(header)
+  for i, terms in all {
+    (count, from, below) = (18 * terms.count, 80 + 10 * terms.from, 100 + 10 * terms.below)
+    promised = count * (90 + 5 * terms.need)
+    text += "{name_of(i)},{count},{promised},{from},{below},{terms.price}\n"
+  }
+
+  parse(text).map(size => TraySize { ..size, name: "any" })
+}
+
+test "no size's place on the line depends on its name" (all: [Terms; 6]) {
+  expect nameless_line(all, i => i) == nameless_line(all, i => 9 - i)
+}
+
 test "a name that would print as another's, or as nothing, is refused" {
   (unseen, rest) = (each("\u{a0}", "\u{200e}", "\u{1b}"), ",36,3600,90,115,9\n")
   expect refusal("a{rest}a{unseen}{rest}") == "size a is listed twice"
