@@ -20,11 +20,12 @@
 3. I'm never told to pack a size whose estimated risk of light trays is above what I permit.
 4. No size takes readings outside its permitted range.
 5. A size with too few sampled fruit is marked as uncertain.
-6. No other boundaries that keep these rules would be expected to earn me more.
+6. No other boundaries that keep these rules, and the sizes' order, would be expected to earn me more.
 
 ## Other rules
 - Sizes keep one order on the line: by promised weight for each fruit, or the nearest weight to that
-  in the size's range, then by `from_g`, then by name. Rule 6 compares boundaries in that order.
+  in the size's range, then by `from_g` and `below_g`. After that, the one that promises less for each
+  fruit goes first, then the fuller tray, then the cheaper. A name never moves a boundary.
 - A size is left out if none of its bands is safe, or if the crop earns more without it.
 - Fruit between two sizes is rejected if the lighter one isn't permitted to take it and it would make
   the heavier one too risky. Rejects earn nothing, and don't count as surplus.

@@ -47,7 +47,13 @@ pub fn parse(text: Str) -> List<TraySize> {
   }
 
   if sizes.is_empty() { fail Invalid { message: "no sizes are listed" } }
-  sizes.sorted_by(size => (size.ideal_grams(), size.permitted.from, size.name[..]))
+
+  // A fuller tray evens out lighter fruit, so it goes first. A name only orders sizes whose terms
+  // are all the same, so it can't move a boundary.
+  sizes.sorted_by(size => {
+    range = (size.permitted.from, size.permitted.below)
+    (size.ideal_grams(), range, size.needed_grams(), -size.count, size.price, size.name[..])
+  })
 }
 
 // The report's columns are two spaces apart, so a name with a wider gap could pass for a name and a
@@ -60,5 +66,7 @@ fn printed_name(typed: Str) -> Text {
 // The permitted fruit weight that comes nearest to filling a tray exactly. Ranges alone can't put
 // sizes in order, since one may lie inside another.
 fn TraySize.ideal_grams(self) -> F64 {
-  (F64(@promised_grams) / F64(@count)).clamp(F64(@permitted.from), F64(@permitted.below))
+  @needed_grams().clamp(F64(@permitted.from), F64(@permitted.below))
 }
+
+fn TraySize.needed_grams(self) -> F64 { F64(@promised_grams) / F64(@count) }

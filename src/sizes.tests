@@ -24,8 +24,13 @@ test "a token promise doesn't put a size ahead of a lighter range" {
   expect names("big,30,1,115,130,9\nsmall,36,3600,90,115,9\n") == "small big"
 }
 
-test "sizes that need the same fruit are ordered by from_g, and then by name" {
-  expect names("a,36,3600,91,115,9\nc,30,3000,90,115,9\nb,18,1800,90,120,9\n") == "b c a"
+test "sizes that need the same fruit are ordered by their ranges, and then fullest first" {
+  expect names("a,36,3600,91,115,9\nc,30,3000,90,115,9\nb,18,1800,90,120,9\n") == "c b a"
+  expect names("a,18,1800,90,115,9\nb,36,3600,90,115,9\n") == "b a"
+}
+
+test "of two token promises in one range, the smaller for each fruit goes first" {
+  expect names("a,36,2880,90,115,9\nb,18,900,90,115,9\n") == "b a"
 }
 
 test "every row is kept as it's written, and their order doesn't matter" (seed: u64) {
