@@ -68,6 +68,21 @@ test "if no size is safe, the report says why and the exit code is 1" with scena
   })
 }
 
+// A bulk bin needs lighter fruit than size 36, so it has to lie below it. The crop would earn more
+// with the bin above it, as it does once the bin's range starts higher.
+test "a size that only the sizes' order keeps out isn't called worthless" with scenarios {
+  with_tool(() => {
+    write_file("sizes", "{header}36,36,3550,88,108,9.6\nbulk,100,9500,90,180,20\n")
+    without = run_command("{files} --scale-error 1.5").stdout
+    write_file("sizes", "{header}36,36,3550,88,108,9.6\nbulk,100,9500,108,180,20\n")
+    both = run_command("{files} --scale-error 1.5").stdout
+
+    expect without.contains("16979.53") and both.contains("18170.86")
+    expect without.contains("size 36  it would add no earnings in its place in the order\n")
+    expect without.contains("From light to heavy, the sizes are kept in this order: bulk, 36.\n")
+  })
+}
+
 test "a file that can't be used is named" with scenarios {
   with_tool(() => {
     expect run_command("--sample sample --sizes gone --scale-error 1")
