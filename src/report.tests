@@ -143,6 +143,12 @@ fn expect_footnotes(report: Str, job: Job) {
     notes += "Weigh more before relying on it.\n"
   }
 
+  // What's proved of earnings holds for one order, so a report that pleads them has to give it.
+  if section(report, "NOT RECOMMENDED").any(row => row[1].contains("earn")) {
+    order = sizes.parse(job.sizes_csv()).map(size => size.name).join(", ")
+    notes += "From light to heavy, the sizes are kept in this order: {order}.\n"
+  }
+
   expect report.ends_with(notes)
 }
 
