@@ -26,7 +26,7 @@
 - Sizes keep one order on the line: by promised weight for each fruit, or the nearest weight to that
   in the size's range, then by `from_g` and `below_g`. After that, the one that promises less for each
   fruit goes first, then the fuller tray, then the cheaper. A name never moves a boundary.
-- A size is left out if none of its bands is safe, or if the crop earns more without it.
+- A size is left out if none of its bands is safe, or if it adds no earnings in its place in the order.
 - Fruit between two sizes is rejected if the lighter one isn't permitted to take it and it would make
   the heavier one too risky. Rejects earn nothing, and don't count as surplus.
 - Between plans that earn the same, the least giveaway wins, and then the higher boundaries.

@@ -59,6 +59,9 @@ A size has a name (`size`), the fruit in a tray (`count`), the tray's minimum we
 its permitted scale readings (at least `from_g`, and less than `below_g`) and the tray's `price`.
 Let neighbouring ranges overlap, since that's the room in which a boundary can move.
 
+Each size gets one band, and the bands keep the order of the weight that the sizes promise for each
+fruit. So to have a catch-all pack take the fruit above another size, raise its `from_g`.
+
 The exit code is 1 if no size can be recommended, 2 for bad input, and 3 if the report can't be written.
 
 ## How far to trust the estimates

@@ -47,11 +47,12 @@ test "a uniform crop gives the figures worked out by hand" with scenarios {
       Rejects    0.0%
 
       NOT RECOMMENDED
-      size S  the crop earns at least as much without it
-      size L  no fruit is expected in its range           uncertain
+      size S  it would add no earnings in its place in the order
+      size L  no fruit is expected in its range                   uncertain
 
       Light is the estimated share of light trays. The limit is 2.50%.
       An uncertain size has fewer than 3 sampled fruit. Weigh more before relying on it.
+      From light to heavy, the sizes are kept in this order: S, M, L.
 
       """
     expect outcome == CommandResult { stdout: expected }

@@ -104,7 +104,7 @@ fn explain(reason: Reason) -> Text {
   match reason {
     :no_fruit => "no fruit is expected in its range"
     :too_risky(least) => "at best, {least}% of its trays would be light"
-    :others_earn_more => "the crop earns at least as much without it"
+    :others_earn_more => "it would add no earnings in its place in the order"
   }
 }
 
@@ -114,6 +114,11 @@ fn footnotes(advice: Advice) -> Text {
   if advice.sizes.any(advised => advised.is_uncertain) {
     text += "An uncertain size has fewer than {advice.policy.min_sampled} sampled fruit. "
     text += "Weigh more before relying on it.\n"
+  }
+
+  if advice.sizes.any(advised => advised.verdict is :skip(:others_earn_more)) {
+    order = advice.sizes.map(advised => advised.size.name).join(", ")
+    text += "From light to heavy, the sizes are kept in this order: {order}.\n"
   }
 
   text
