@@ -183,6 +183,7 @@ test "an oddly typed name can't fake a mark or a row" with scenarios {
   (typed, printed) = each(
     ("39  uncertain", "39 uncertain"),
     ("39\u{a0}\u{a0}uncertain", "39 uncertain"),
+    ("39 \u{200b} uncertain", "39 uncertain"),
     ("large\n\n1 to under 9 g  size b", "large 1 to under 9 g size b"),
     ("gold\t36\u{200e}", "gold 36"),
     ("größe 果", "größe 果"),

@@ -70,7 +70,7 @@ test "no size's place on the line depends on its name" (all: [Terms; 6]) {
 }
 
 test "a name that would print as another's, or as nothing, is refused" {
-  (unseen, rest) = (each("\u{a0}", "\u{200e}", "\u{1b}"), ",36,3600,90,115,9\n")
+  (unseen, rest) = (each("\u{a0}", "\u{200e}", "\u{1b}", "\u{200b}"), ",36,3600,90,115,9\n")
   expect refusal("a{rest}a{unseen}{rest}") == "size a is listed twice"
   expect refusal("{unseen}{rest}") == "a size's name can't be blank"
 }
