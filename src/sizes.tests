@@ -75,6 +75,19 @@ test "a name that would print as another's, or as nothing, is refused" {
   expect refusal("{unseen}{rest}") == "a size's name can't be blank"
 }
 
+test "no character in Unicode makes a second name by being unseen or spelled in parts" {
+  rest = ",36,3600,90,115,9\n"
+  for code in 0x80..0x110000 {
+    c = Char.of(u32(code)) else continue
+    if unicode.is_default_ignorable(c) or c.is_space() or c.is_unsafe_to_print() {
+      expect refusal("a{rest}a{c}{rest}") == "size a is listed twice"
+      expect names("a {c} b{rest}") == "a b"
+    } else if unicode.nfd("{c}") != "{c}" {
+      expect refusal("a{c}{rest}a{unicode.nfd("{c}")}{rest}").ends_with("is listed twice")
+    }
+  }
+}
+
 test "mistakes are refused" {
   expect refusal("") == "no sizes are listed"
   expect refusal("a,36,3600,90,115,9\na,30,3600,110,130,9\n") == "size a is listed twice"
