@@ -34,7 +34,8 @@
 - A risk is rounded up to 0.01% before it's compared or shown. One that equals the limit is permitted.
 - A size that's left out is marked uncertain by the sampled fruit in its whole permitted range.
 - In a size's name, each run of spaces, line breaks or control characters counts as one space, or as
-  none at either end. Names that are then blank or the same are refused.
+  none at either end. Other invisible characters are dropped, and an accent is the same however it's
+  typed. Names that are then blank or the same are refused.
 - Tray counts are averages, so they have fractions. A light tray still counts at its full price.
 - These are refused as typing mistakes: a fruit, boundary or scale error above 1,000 g, a boundary
   below 1 g, more than 10,000 fruit in a tray, and a price that's zero, above a billion or finer than a cent.

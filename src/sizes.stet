@@ -60,7 +60,11 @@ pub fn parse(text: Str) -> List<TraySize> {
 // mark. And names that differ only in what isn't printed would look like one size.
 fn printed_name(typed: Str) -> Text {
   words = unicode.split_where(typed, c => c.is_space() or c.is_unsafe_to_print())
-  words.filter(word => not word.is_empty()).join(" ")
+  unicode.nfc(words.map(word => visible(word)).filter(word => not word.is_empty()).join(" "))
+}
+
+fn visible(word: Str) -> Text {
+  unicode.split_where(word, c => unicode.is_default_ignorable(c)).join("")
 }
 
 // The permitted fruit weight that comes nearest to filling a tray exactly. Ranges alone can't put
