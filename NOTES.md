@@ -4,14 +4,25 @@
 - **What if the prices reward giving fruit away?** The least giveaway of all comes from packing
   nothing, so "as little as practical" is taken to mean the boundaries that earn the most at the
   tray prices. With one price and one promised weight, that is the most trays from the crop. If a
-  lighter size pays more for each fruit, heavy fruit goes to it as far as its range permits.
+  lighter size pays more for each fruit, heavy fruit goes to it as far as its range permits. Any gain
+  outweighs any giveaway: in one trial, a cent off one tray's price took the surplus from 555 to 718 kg.
+  The alternative is to put a cost on each kilogram given away.
+- **May a catch-all pack go anywhere on the line?** Sizes keep the order given below, with one band
+  each. Letting a bulk bin lie above size 36 earned 7% more in one trial. But a free order could also
+  put heavier fruit in size 36 than in size 30.
 - **Which scale weighed the sample?** It's taken to be an accurate one, so the grader's error is
   added to the sample's spread. That error is taken to be a standard deviation in grams, with no bias.
 - **What risk is permitted, and how few fruit are too few?** The spec gives no numbers. They are
   options, which default to 1% of each size's trays and to fewer than 30 fruit.
-- **Do you sell small packs, or grade blended crops?** A tray's weight is taken to be normal, and the
-  sample is smoothed. For those the estimated risk can be several times too low or too high, and the
-  report doesn't warn of it. README.md has figures. Rule 3 limits the estimate, not the true risk.
+- **Should the risk have a margin for the luck of the sample?** It has none, and rule 3 limits the
+  estimate, not the true risk. A margin would mean fewer light trays, and more surplus and rejects.
+- **Do you grade blended crops?** Smoothing blurs two peaks, so the risk can be several times too low,
+  and the report doesn't warn of it. With 300 fruit sampled, half the smoothing halved a blend's
+  average true risk, but took the worst on a skewed crop from 2% to 17%.
+- **Do you sell small packs?** Their estimated risk can be too low or far too high, with no warning.
+  A single fruit that's promised at 100 g is only packed from 107 to 137 g of the example's crop, even
+  on a perfect scale. The alternative is to add up their weights exactly, without a bell curve.
+  README.md has figures for this question and the two before it.
 - **Does fruit lose weight before it's sold?** No loss is allowed for. Add it to the promised weight.
 
 ## Rules that must always hold

@@ -123,7 +123,8 @@ They don't rule out a crash.
 - That ties go to the least giveaway, against a plain model on drawn jobs, and then to the higher
   boundaries, on a few examples.
 - The report's text. On drawn jobs, every boundary, name, mark, figure and reason is read back from it.
-- Reading the files and the options, putting the sizes in order, and the exit codes.
+- Reading the files and the options, putting the sizes in an order that their names can't change,
+  telling names apart, and the exit codes.
 
 ## What's checked at run time
 Each input and each of Python's answers is checked to be in its range.
