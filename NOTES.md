@@ -17,8 +17,8 @@
 - **Should the risk have a margin for the luck of the sample?** It has none, and rule 3 limits the
   estimate, not the true risk. A margin would mean fewer light trays, and more surplus and rejects.
 - **Do you grade blended crops?** Smoothing blurs two peaks, so the risk can be several times too low,
-  and the report doesn't warn of it. With 300 fruit sampled, half the smoothing halved a blend's
-  average true risk, but took the worst on a skewed crop from 2% to 17%.
+  and the report doesn't warn of it. In a rough trial with 300 fruit, half the smoothing halved a
+  blend's average risk, but took the worst on a skewed crop from 2% to 17%.
 - **Do you sell small packs?** Their estimated risk can be too low or far too high, with no warning.
   A single fruit that's promised at 100 g is only packed from 107 to 137 g of the example's crop, even
   on a perfect scale. The alternative is to add up their weights exactly, without a bell curve.
