@@ -1,29 +1,13 @@
 # Notes
 
 ## Open questions
-- **What if the prices reward giving fruit away?** The least giveaway of all comes from packing
-  nothing, so "as little as practical" is taken to mean the boundaries that earn the most at the
-  tray prices. With one price and one promised weight, that is the most trays from the crop. If a
-  lighter size pays more for each fruit, heavy fruit goes to it as far as its range permits. Any gain
-  outweighs any giveaway: in one trial, a cent off one tray's price took the surplus from 555 to 718 kg.
-  The alternative is to put a cost on each kilogram given away.
-- **May a catch-all pack go anywhere on the line?** Sizes keep the order given below, with one band
-  each. Letting a bulk bin lie above size 36 earned 7% more in one trial. But a free order could also
-  put heavier fruit in size 36 than in size 30.
-- **Which scale weighed the sample?** It's taken to be an accurate one, so the grader's error is
-  added to the sample's spread. That error is taken to be a standard deviation in grams, with no bias.
-- **What risk is permitted, and how few fruit are too few?** The spec gives no numbers. They are
-  options, which default to 1% of each size's trays and to fewer than 30 fruit.
-- **Should the risk have a margin for the luck of the sample?** It has none, and rule 3 limits the
-  estimate, not the true risk. A margin would mean fewer light trays, and more surplus and rejects.
 - **Do you grade blended crops?** Smoothing blurs two peaks, so the risk can be several times too low,
   and the report doesn't warn of it. In a rough trial with 300 fruit, half the smoothing halved a
   blend's average risk, but took the worst on a skewed crop from 2% to 17%.
 - **Do you sell small packs?** Their estimated risk can be too low or far too high, with no warning.
   A single fruit that's promised at 100 g is only packed from 107 to 137 g of the example's crop, even
   on a perfect scale. The alternative is to add up their weights exactly, without a bell curve.
-  README.md has figures for this question and the two before it.
-- **Does fruit lose weight before it's sold?** No loss is allowed for. Add it to the promised weight.
+  README.md has figures for this question and the one before it.
 
 ## Rules that must always hold
 1. My boundaries are whole grams, and each is higher than the one before.
@@ -37,10 +21,15 @@
 - Sizes keep one order on the line: by promised weight for each fruit, or the nearest weight to that
   in the size's range, then by `from_g` and `below_g`. After that, the one that promises less for each
   fruit goes first, then the fuller tray, then the cheaper. A name never moves a boundary.
+- Every size keeps its place in that order, even a catch-all pack that would earn more elsewhere.
 - A size is left out if none of its bands is safe, or if it adds no earnings in its place in the order.
 - Fruit between two sizes is rejected if the lighter one isn't permitted to take it and it would make
   the heavier one too risky. Rejects earn nothing, and don't count as surplus.
-- Between plans that earn the same, the least giveaway wins, and then the higher boundaries.
+- The most earnings win, then the least giveaway, and then the higher boundaries. Giveaway has no
+  price of its own, so any gain outweighs any giveaway.
+- The sample is taken to be weighed accurately, and the grader's error to have no bias.
+- No storage loss is allowed for, and the risk has no margin for the luck of the sample.
+- By default, 1% of a size's trays may be light, and a size with under 30 sampled fruit is uncertain.
 - A band that's expected to take less than one fruit in a million is never recommended.
 - A risk is rounded up to 0.01% before it's compared or shown. One that equals the limit is permitted.
 - A size that's left out is marked uncertain by the sampled fruit in its whole permitted range.
