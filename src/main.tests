@@ -1,5 +1,6 @@
 // These tests run the real main, and the real Python, on a simulated machine.
 import server/scenarios { CommandResult, run_command, write_file }
+import ./weighings
 
 const example_sample: Str = embed "../example/sample.csv"
 const example_sizes: Str = embed "../example/sizes.csv"
@@ -81,6 +82,31 @@ test "a size that only the sizes' order keeps out isn't called worthless" with s
     expect without.contains("16979.53") and both.contains("18170.86")
     expect without.contains("size 36  it would add no earnings in its place in the order\n")
     expect without.contains("From light to heavy, the sizes are kept in this order: bulk, 36.\n")
+  })
+}
+
+// From 85 g, 4.5% of these trays are light when they're packed.
+test "a blended crop's band starts above the fruit that would make its trays light" with scenarios {
+  with_tool(() => {
+    write_file("sample", weighings.as_csv(weighings.blended))
+    write_file("sizes", "{header}39,39,3450,85,95,8.2\n")
+    expected = """
+      GRADER SETTINGS
+      Scale reading     Goes to
+      under 86 g        rejects
+      86 to under 95 g  size 39
+      95 g and over     rejects
+
+      EXPECTED FROM 100,000 FRUIT
+      Size     Fruit  Trays    Value  Surplus kg  g/tray  Light  Sampled
+      39       11.0%  281.8  2311.15        18.9      67  0.14%       35
+      Packed   11.0%  281.8  2311.15        18.9
+      Rejects  89.0%
+
+      Light is the estimated share of light trays. The limit is 1.00%.
+
+      """
+    expect run_command("{files} --scale-error 1.5") == CommandResult { stdout: expected }
   })
 }
 
