@@ -117,6 +117,22 @@ test "in any band of any crop, the estimate misses few of the light trays" {
   }
 }
 
+// A sample of the usual size is smoothed far more, and a narrow band feels that most. These bands
+// have too many sampled fruit to be marked uncertain, so nothing else would warn of a miss.
+test "with 300 fruit, no crop's light trays are hidden in a band that isn't marked" {
+  set_time_limit(120s)
+  fruit = harvest(each(Orchard.all))
+  sample = even_sample(fruit, 300)
+  for from in 70..140 by 5 {
+    band = Band { from, below: from + 10 }
+    if sample.count(grams => band.holds(grams)) < 30 { continue }
+    packed = pack(fruit, band, 36)
+    promised = packed.tight_promise()
+    found = estimate(sample, band, 36, promised)
+    expect F64(found.light_risk) >= 0.8 * packed.light_percent(promised)
+  }
+}
+
 // Taking the whole range would leave 1.8% of these trays light.
 test "a few runts in a wide range don't take the recommended band over the limit" {
   (count, promised_grams) = (22, 2517)
