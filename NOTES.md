@@ -1,18 +1,15 @@
 # Notes
 
 ## Open questions
-- **Do you grade blended crops?** Smoothing blurs two peaks, so the risk can be several times too low,
-  and the report doesn't warn of it. In a rough trial with 300 fruit, half the smoothing halved a
-  blend's average risk, but took the worst on a skewed crop from 2% to 17%.
 - **Do you sell small packs?** Their estimated risk can be too low or far too high, with no warning.
   A single fruit that's promised at 100 g is only packed from 107 to 137 g of the example's crop, even
   on a perfect scale. The alternative is to add up their weights exactly, without a bell curve.
-  README.md has figures for this question and the one before it.
+  README.md has figures for this question.
 
 ## Rules that must always hold
 1. My boundaries are whole grams, and each is higher than the one before.
 2. Whatever the scale reads, the fruit goes to exactly one size or to rejects.
-3. I'm never told to pack a size whose estimated risk of light trays is above what I permit.
+3. I'm never told to pack a size whose risk of light trays is above what I permit, by either estimate.
 4. No size takes readings outside its permitted range.
 5. A size with too few sampled fruit is marked as uncertain.
 6. No other boundaries that keep these rules, and the sizes' order, would be expected to earn me more.
@@ -30,6 +27,8 @@
 - The sample is taken to be weighed accurately, and the grader's error to have no bias.
 - No storage loss is allowed for, and the risk has no margin for the luck of the sample.
 - By default, 1% of a size's trays may be light, and a size with under 30 sampled fruit is uncertain.
+- A band's risk is the higher of two estimates, from the sample smoothed and as it was weighed. That's
+  the risk in rule 6, under Light and in "at best". README.md says how each is made.
 - A band that's expected to take less than one fruit in a million is never recommended.
 - A risk is rounded up to 0.01% before it's compared or shown. One that equals the limit is permitted.
 - A size that's left out is marked uncertain by the sampled fruit in its whole permitted range.

@@ -17,9 +17,9 @@ GRADER SETTINGS
 Scale reading       Goes to
 under 72 g          rejects
 72 to under 84 g    size 42  uncertain
-84 to under 94 g    size 39
-94 to under 106 g   size 36
-106 to under 113 g  size 33
+84 to under 95 g    size 39
+95 to under 105 g   size 36
+105 to under 113 g  size 33
 113 to under 130 g  size 30
 130 to under 137 g  size 27  uncertain
 137 to under 156 g  size 25  uncertain
@@ -30,14 +30,14 @@ under 72 g          rejects
 EXPECTED FROM 100,000 FRUIT
 Size     Fruit   Trays     Value  Surplus kg  g/tray  Light  Sampled
 42        6.1%   144.7    882.77         8.2      57  0.72%       15  uncertain
-39       15.4%   394.1   3231.42        19.6      50  0.63%       47
-36       27.7%   768.7   7379.78        41.5      54  0.76%       88
-33       14.6%   442.2   4598.70        25.4      57  0.01%       42
+39       17.5%   447.8   3672.23        32.4      72  0.19%       55
+36       23.3%   646.7   6207.85        34.1      53  1.00%       71
+33       16.9%   511.8   5322.99        20.5      40  0.53%       51
 30       23.4%   779.1   8570.52        51.3      66  0.89%       70
 27        4.9%   182.1   2057.85         7.0      38  0.14%       16  uncertain
 25        5.5%   221.9   2507.15        18.6      84  0.17%       16  uncertain
 22        1.1%    48.5    523.35         4.0      82  0.15%        3  uncertain
-Packed   98.6%  2981.3  29751.54       175.6
+Packed   98.6%  2982.6  29744.70       176.3
 Rejects   1.4%
 
 Light is the estimated share of light trays. The limit is 1.00%.
@@ -86,8 +86,8 @@ blurs. These samples were spread evenly through their crops, so none of this is 
 | 110 ± 18 g | 5,000 | 1 fruit, 100 g | 105 to 129 g | 0.9% | 0.0% |
 | 120 ± 5 g, with 2% near 70 g | 5,000 | 4 fruit, 433 g | 50 to 140 g | 3.5% | 4.9% |
 | The same | 5,000 | 4 fruit, 433 g | 71 to 140 g | 0.8% | 1.5% |
-| 125 ± 10 g, with a third 85 ± 8 g | 300 | 39 fruit, 3,450 g | 85 to 95 g | 0.8% | 3.9% |
-| The same, and one typed as 1,000 g | 101 | 36 fruit, 3,550 g | 95 to 105 g | 0.5% | 16.0% |
+| 125 ± 10 g, with a third 85 ± 8 g | 300 | 39 fruit, 3,450 g | 85 to 95 g | 3.8% | 3.9% |
+| The same, and one typed as 1,000 g | 101 | 36 fruit, 3,550 g | 95 to 105 g | 16.7% | 16.0% |
 
 Only the last has few enough fruit in its band to be marked uncertain. So keep each size's range
 narrow, run unlike orchards separately, and check the sample for typing mistakes. On a crop with one

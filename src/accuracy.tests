@@ -71,47 +71,47 @@ test "near a crop's middle, a small pack's risk is overstated, and its other fig
       packed = pack(fruit, band, count)
       promised = packed.tight_promise()
       found = estimate(even_sample(fruit, 5000), band, count, promised)
-      expect -0.15 < F64(found.light_risk) - packed.light_percent(promised) < most_over
+      expect -0.15 < F64(found.light_risk()) - packed.light_percent(promised) < most_over
       expect packed.share_error(found) < 0.01
       expect (F64(found.surplus_mg) / 1000.0 - packed.surplus(promised)).abs() < 1.0
     }
   }
 }
 
-// The outliers are a slipped decimal point each way, a runt and two fruit weighed as one.
+// The outliers are a slipped decimal point each way, a runt and two fruit weighed as one. Of 20
+// fruit, as few as two lie in the band, so the risk as weighed can overshoot.
 test "on a crop with one peak, an outlier in a small sample doesn't spoil the estimates" {
   set_time_limit(120s)
   (fruit, band) = (harvest(each(Orchard.bell, :skewed)), bands[each(0..2)])
   packed = pack(fruit, band, 30)
   promised = packed.tight_promise()
-  for (sampled, most_error) in [(20, 0.15), (40, 0.08), (100, 0.05)] {
+  for (sampled, most_error, most_over) in [(20, 0.15, 2.0), (40, 0.08, 1.25), (100, 0.05, 1.25)] {
     for outlier in [11.0, 60.0, 250.0, 1000.0] {
       var sample = even_sample(fruit, sampled)
       sample.push(outlier)
       found = estimate(sample, band, 30, promised)
       expect packed.share_error(found) < most_error
-      expect 0.4 < F64(found.light_risk) / packed.light_percent(promised) < 1.25
+      expect 0.4 < F64(found.smoothed_risk) / packed.light_percent(promised) < 1.25
+      expect 1.0 < F64(found.light_risk()) / packed.light_percent(promised) < most_over
       expect (F64(found.surplus_mg) / 1000.0 / packed.surplus(promised) - 1.0).abs() < 0.2
     }
   }
 }
 
-// The bands lean both ways, and take in tails, valleys and runts. Every fruit is weighed, but even
-// so, smoothing hides about a quarter of the risk between a blended crop's peaks.
+// The bands lean both ways, and take in tails, valleys and runts. Every fruit is weighed.
 test "in any band of any crop, the estimate misses few of the light trays" {
   set_time_limit(120s)
-  source = each(Orchard.all)
-  (fruit, least_for_trays) = (harvest(source), if source is :blended { 0.7 } else { 0.8 })
+  fruit = harvest(each(Orchard.all))
   crop = Crop.fit(even_sample(fruit, picked), scale_error)
   for from in 50..130 by 20 {
     for below in from + 20..170 by 20 {
       band = Band { from, below }
       if fruit.count(grams => band.holds(grams)) < picked / 20 { continue }
-      for (count, least_found) in [(36, least_for_trays), (18, least_for_trays), (4, 0.5)] {
+      for (count, least_found) in [(36, 0.8), (18, 0.8), (4, 0.5)] {
         packed = pack(fruit, band, count)
         promised = packed.tight_promise()
         found = crop.estimate(band, count, promised) else panic("the band has fruit")
-        expect F64(found.light_risk) >= least_found * packed.light_percent(promised)
+        expect F64(found.light_risk()) >= least_found * packed.light_percent(promised)
       }
     }
   }
@@ -129,7 +129,7 @@ test "with 300 fruit, no crop's light trays are hidden in a band that isn't mark
     packed = pack(fruit, band, 36)
     promised = packed.tight_promise()
     found = estimate(sample, band, 36, promised)
-    expect F64(found.light_risk) >= 0.8 * packed.light_percent(promised)
+    expect F64(found.light_risk()) >= 0.8 * packed.light_percent(promised)
   }
 }
 
@@ -159,7 +159,7 @@ fn light_trays(
   fruit = harvest(source)
   found = estimate(even_sample(fruit, sampled) + outliers, band, count, promised)
   packed = pack(fruit, band, count).light_percent(promised)
-  "{F64(found.light_risk).to_fixed(1)} {packed.to_fixed(1)}"
+  "{F64(found.light_risk()).to_fixed(1)} {packed.to_fixed(1)}"
 }
 
 // Where the two differ, it's a known miss of the method, and not what's wanted of it. README.md
@@ -169,7 +169,7 @@ test light_trays {
   :bell, 5000, [], 1, 72, Band { from: 60, below: 105 }            => "2.5 2.6"
   :runty, 5000, [], 4, 433, Band { from: 50, below: 140 }          => "3.5 4.9"
   :runty, 5000, [], 4, 433, Band { from: 71, below: 140 }          => "0.8 1.5"
-  :runty, 5000, [], 22, 2517, Band { from: 50, below: 140 }        => "1.8 1.8"
-  :blended, 300, [], 39, 3450, Band { from: 85, below: 95 }        => "0.8 3.9"
-  :blended, 100, [1000.0], 36, 3550, Band { from: 95, below: 105 } => "0.5 16.0"
+  :runty, 5000, [], 22, 2517, Band { from: 50, below: 140 }        => "1.9 1.8"
+  :blended, 300, [], 39, 3450, Band { from: 85, below: 95 }        => "3.8 3.9"
+  :blended, 100, [1000.0], 36, 3550, Band { from: 95, below: 105 } => "16.7 16.0"
 }

@@ -23,7 +23,8 @@ pub fn SizeAdvice.band(self) -> Band? {
 }
 
 pub type Advice { pub readonly policy: Policy, pub readonly sizes: List<SizeAdvice> }
-  // No recommended size exceeds the permitted risk, or takes readings outside its permitted range.
+  // No recommended size exceeds the permitted risk by either estimate, or takes readings outside
+  // its permitted range.
   claim every advised in @sizes {
     if advised.verdict is :pack(band, estimate) {
       is_allowed(advised.size, band, estimate, @policy.max_risk)
@@ -33,7 +34,7 @@ pub type Advice { pub readonly policy: Policy, pub readonly sizes: List<SizeAdvi
   claim grader.are_in_order(@sizes.map(advised => advised.band()))
 
 spec fn is_allowed(size: TraySize, band: Band, estimate: Estimate, max_risk: RiskLimit) -> Bool {
-  estimate.light_risk <= max_risk and rules.is_permitted(size, band)
+  rules.is_within(estimate, max_risk) and rules.is_permitted(size, band)
 }
 
 spec fn was_estimated(size: TraySize, band: Band, estimate: Estimate) -> Bool {
@@ -166,8 +167,8 @@ fn survey(crop: Crop, size: TraySize, max_risk: RiskLimit) -> (List<Candidate>, 
 
       band = Band { from, below }
       estimate = crop.estimate(band, size.count, size.promised_grams) else continue
-      least_risk = min(least_risk else 100, estimate.light_risk)
-      if estimate.light_risk <= max_risk { safe.push(candidate(size, band, estimate)) }
+      least_risk = min(least_risk else 100, estimate.light_risk())
+      if estimate.light_risk() <= max_risk { safe.push(candidate(size, band, estimate)) }
     }
   }
 

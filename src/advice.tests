@@ -29,9 +29,17 @@ test "a size reaches down as far as the permitted risk lets it" {
   expect bands("a,36,3600,80,110,10", Policy { ..usual, max_risk: 5 }) == "93..110"
 }
 
-test "a risk on the limit is permitted, and one just above it isn't" {
+test "by either estimate, a risk on the limit is permitted, and one just above it isn't" {
   (risk, expected) = each((Risk(1), "100..101"), (1.01, "none"))
-  crop.Crops.estimate.answer_next(Estimate { share: 5, light_risk: risk, surplus_mg: 0 })
+  alone = Estimate { share: 5, smoothed_risk: risk, as_weighed_risk: none, surplus_mg: 0 }
+  crop.Crops.estimate.answer_next(
+    each(
+      alone,
+      Estimate { ..alone, as_weighed_risk: 0 },
+      Estimate { ..alone, smoothed_risk: 0, as_weighed_risk: risk },
+    )
+  )
+
   expect bands("a,36,3600,100,101,10") == expected
 }
 
@@ -81,7 +89,7 @@ fn most_earnings(crop: Crop, remaining: [TraySize], floor: Int) -> F64 {
     rest = most_earnings(crop, remaining[1..], below)
     for from in max(floor, size.permitted.from)..below {
       estimate = crop.estimate(Band { from, below }, size.count, size.promised_grams) else continue
-      if estimate.light_risk <= 1 { most = max(most, earnings(size, estimate) + rest) }
+      if estimate.light_risk() <= 1 { most = max(most, earnings(size, estimate) + rest) }
     }
   }
 
@@ -123,7 +131,7 @@ fn best_score(job: Job, offered: [TraySize]) -> (Int, F64) {
       for below in from + 1..=size.permitted.below {
         band = Band { from, below }
         estimate = crop.estimate(band, size.count, size.promised_grams) else continue
-        if estimate.light_risk > job.policy.max_risk { continue }
+        if estimate.light_risk() > job.policy.max_risk { continue }
         (earned, kept) = score(size, estimate)
         total = (earned + heavier[below].0, kept + heavier[below].1)
         for floor in 0..=from {

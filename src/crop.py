@@ -3,6 +3,9 @@
 Crops are often skewed, or blended from several orchards, so one bell curve isn't fitted to the
 whole sample. Each sampled fruit stands for a narrow normal distribution of true weights (a kernel
 density estimate), and the grader reads a true weight plus a normal error.
+
+That smoothing blurs a crop's peaks, which can hide light trays. So each risk is estimated a second
+time, from the sample as it was weighed.
 """
 from __future__ import annotations
 
@@ -18,8 +21,16 @@ MAX_GRAMS = 1000  # max_grams in weights.stet
 WHOLE_CROP = 1_000_000_000  # whole_crop in crop.stet
 LEAST_SHARE = 1e-6  # Below this, float rounding would swamp a band's variance.
 LEAST_BANDWIDTH = 0.5  # Weights that were recorded in whole grams mustn't look like spikes.
+AS_WEIGHED_STDEV = 0.5
 REACH = 9  # A float can't tell what lies beyond this many standard deviations from nothing.
 STANDARD = NormalDist()
+
+
+def tally(weights: list[float]) -> list[tuple[float, float]]:
+    """Returns each sampled weight, with its share of the fruit."""
+    # Grouping by tenths of a gram bounds the work that follows, however large the sample is.
+    counts = Counter(round(weight, 1) for weight in weights)
+    return [(weight, n / len(weights)) for weight, n in sorted(counts.items())]
 
 
 def smooth(weights: list[float]) -> list[tuple[NormalDist, float]]:
@@ -33,13 +44,15 @@ def smooth(weights: list[float]) -> list[tuple[NormalDist, float]]:
 
     # Smoothing adds variance, so the centres move toward the mean by enough to take it out again.
     shrink = math.sqrt(1 - (bandwidth / overall.stdev) ** 2) if overall.stdev > bandwidth else 0
-
-    # Grouping by tenths of a gram bounds the work that follows, however large the sample is.
-    tally = Counter(round(weight, 1) for weight in weights)
     return [
-        (NormalDist(overall.mean + shrink * (weight - overall.mean), bandwidth), n / len(weights))
-        for weight, n in sorted(tally.items())
+        (NormalDist(overall.mean + shrink * (weight - overall.mean), bandwidth), share)
+        for weight, share in tally(weights)
     ]
+
+
+def as_weighed(weights: list[float]) -> list[tuple[NormalDist, float]]:
+    """Is like `smooth`, but leaves each fruit at its own weight."""
+    return [(NormalDist(weight, AS_WEIGHED_STDEV), share) for weight, share in tally(weights)]
 
 
 def moments_below(fruit: NormalDist, reading: NormalDist, grams: int) -> tuple[float, ...]:
@@ -63,8 +76,8 @@ def moments_below(fruit: NormalDist, reading: NormalDist, grams: int) -> tuple[f
     )
 
 
-def light_risk(excess: NormalDist, skewness: float) -> float:
-    """Returns the chance that a tray's excess over its promise is negative."""
+def light_risk(excess: NormalDist, skewness: float) -> Decimal:
+    """Returns the percent of trays whose excess over their promise is negative, rounded up."""
     margin = excess.mean / excess.stdev
 
     # A few very light fruit make more trays light than a bell curve would. The normal power
@@ -73,20 +86,15 @@ def light_risk(excess: NormalDist, skewness: float) -> float:
     if skewness < 0 and margin > 1:
         lean = -skewness
         margin = (lean + 6 * margin) / (3 + math.sqrt(9 + lean**2 + 6 * lean * margin))
-    return STANDARD.cdf(-margin)
+    return Decimal(math.ceil(STANDARD.cdf(-margin) * 10_000)).scaleb(-2)
 
 
-class Crop:
-    def __init__(
-        self, shares: list[float], weights: list[float], squares: list[float], cubes: list[float]
-    ):
-        """Each list has one of the whole crop's `moments_below`, for every whole gram."""
-        self.shares, self.weights, self.squares, self.cubes = shares, weights, squares, cubes
+class Moments:
+    """Has a whole crop's `moments_below`, for every whole gram."""
 
-    @staticmethod
-    def fit(weights: list[float], scale_error: float) -> Crop:
+    def __init__(self, parts: list[tuple[NormalDist, float]], scale_error: float):
         steps = [[0.0] * (MAX_GRAMS + 1) for _ in range(4)]
-        for fruit, share in smooth(weights):
+        for fruit, share in parts:
             reading = fruit + NormalDist(0, scale_error)
             first = max(math.floor(reading.mean - REACH * reading.stdev), 0)
             last = min(math.ceil(reading.mean + REACH * reading.stdev), MAX_GRAMS)
@@ -94,9 +102,10 @@ class Crop:
             for grams, (befores, afters) in enumerate(pairwise(moments), first + 1):
                 for step, before, after in zip(steps, befores, afters):
                     step[grams] += share * (after - before)
-        return Crop(*(list(accumulate(step)) for step in steps))
+        self.shares, self.weights, self.squares, self.cubes = map(list, map(accumulate, steps))
 
-    def estimate(self, band: Band, count: int, promised_grams: int) -> Estimate | None:
+    def tray(self, band: Band, count: int, promised_grams: int) -> tuple[NormalDist, float] | None:
+        """Returns a tray's excess over its promise and its skewness, if the band has fruit."""
         low, high = band.from_, band.below
         share = self.shares[high] - self.shares[low]
         if share < LEAST_SHARE:
@@ -109,13 +118,34 @@ class Crop:
 
         # A tray adds up many independent fruit, so its weight is close to normal.
         excess = NormalDist(count * mean - promised_grams, math.sqrt(count * variance))
-        risk = light_risk(excess, skewness / math.sqrt(count))
+        return excess, skewness / math.sqrt(count)
+
+
+class Crop:
+    def __init__(self, smoothed: Moments, weighed: Moments):
+        self.smoothed, self.weighed = smoothed, weighed
+
+    @staticmethod
+    def fit(weights: list[float], scale_error: float) -> Crop:
+        return Crop(
+            Moments(smooth(weights), scale_error), Moments(as_weighed(weights), scale_error)
+        )
+
+    def estimate(self, band: Band, count: int, promised_grams: int) -> Estimate | None:
+        smoothed = self.smoothed.tray(band, count, promised_grams)
+        if smoothed is None:
+            return None
+
+        weighed = self.weighed.tray(band, count, promised_grams)
+        excess, _ = smoothed
+        shares = self.smoothed.shares
 
         # A light tray counts as giving away nothing. It doesn't make up for a heavy one.
         surplus = excess.mean * (1 - excess.cdf(0)) + excess.variance * excess.pdf(0)
         return Estimate(
             # Rounding at the boundaries makes the shares of neighbouring bands add up exactly.
-            share=round(self.shares[high] * WHOLE_CROP) - round(self.shares[low] * WHOLE_CROP),
-            light_risk=Decimal(math.ceil(risk * 10_000)).scaleb(-2),
+            share=round(shares[band.below] * WHOLE_CROP) - round(shares[band.from_] * WHOLE_CROP),
+            smoothed_risk=light_risk(*smoothed),
+            as_weighed_risk=light_risk(*weighed) if weighed else None,
             surplus_mg=round(surplus * 1000),
         )

@@ -10,12 +10,24 @@ pub const whole_crop = 1_000_000_000
 pub type Share = Int where 1 <= it <= whole_crop
 
 pub type Percent = Decimal(2)
+
+// A risk is rounded up, so that rounding can't bring it within a limit.
 pub type Risk = Percent where 0 <= it <= 100
 
+// Smoothing the sample can hide light trays, so a band's risk is also estimated without it.
 pub data Estimate {
-  share: Share,      // the fruit that the band takes, out of `whole_crop`
-  light_risk: Risk,  // rounded up, so that rounding can't bring it within a limit
-  surplus_mg: Size,  // what the average tray holds above its promised weight
+  share: Share,  // the fruit that the band takes, out of `whole_crop`
+  smoothed_risk: Risk,
+  as_weighed_risk: Risk?,  // none if that expects less than one fruit in a million in the band
+  surplus_mg: Size,        // what the average tray holds above its promised weight
+}
+
+// The risk that's held to the limit, and shown.
+pub fn Estimate.light_risk(self) -> Risk {
+  claim result >= @smoothed_risk and if @as_weighed_risk is some(risk) { result >= risk }
+  claim result == @smoothed_risk or result == @as_weighed_risk
+
+  if @as_weighed_risk is some(risk) { max(@smoothed_risk, risk) } else { @smoothed_risk }
 }
 
 // How the crop's true weights are spread over the grader's readings.
@@ -24,7 +36,7 @@ pub foreign type Crop
 pub port Crops {
   Crop.fit(weights: [FruitGrams], scale_error: ScaleError) -> Crop
 
-  // Returns none if the band takes less than one fruit in a million.
+  // Returns none if the band takes less than one fruit in a million of the smoothed sample.
   Crop.estimate(self, band: Band, count: FruitPerTray, promised_grams: TrayGrams) readonly
     -> Estimate?
 }

@@ -8,24 +8,29 @@ fn estimate_of(crop: Crop, from: Int, below: Int, count: Int, promised_grams: In
 // Identical fruit are smoothed to a deviation of 0.5 g, so a tray of 36 has one of 3 g.
 test "a uniform crop gives the textbook answers" {
   crop = Crop.fit([100.0, 100.0], each(0.0, 2.0))
-  expect estimate_of(crop, 50, 150, 36, 3597)
-    == Estimate { share: whole_crop, light_risk: 15.87, surplus_mg: 3250 }
+  expect estimate_of(crop, 50, 150, 36, 3597) == Estimate {
+    share: whole_crop,
+    smoothed_risk: 15.87,
+    as_weighed_risk: 15.87,
+    surplus_mg: 3250,
+  }
+
   expect estimate_of(crop, 50, 150, 36, 3700)
-    == Estimate { share: whole_crop, light_risk: 100, surplus_mg: 0 }
+    == Estimate { share: whole_crop, smoothed_risk: 100, as_weighed_risk: 100, surplus_mg: 0 }
   expect estimate_of(crop, 100, 150, 36, 3600).share == whole_crop / 2
   expect crop.estimate(Band { from: 150, below: 200 }, 36, 3600) is none
 }
 
 test "a risk is rounded up" {
   // Four deviations leave a risk of 0.003%.
-  expect estimate_of(Crop.fit([100.0, 100.0], 0.0), 50, 150, 36, 3588).light_risk == 0.01
+  expect estimate_of(Crop.fit([100.0, 100.0], 0.0), 50, 150, 36, 3588).light_risk() == 0.01
 }
 
 test "a worse scale makes more trays light" {
   weights: List<FruitGrams> = [80.0, 90.0, 100.0, 110.0, 120.0]
   good = estimate_of(Crop.fit(weights, 0.5), 95, 105, 36, 3560)
   bad = estimate_of(Crop.fit(weights, 5.0), 95, 105, 36, 3560)
-  expect good.light_risk < bad.light_risk
+  expect good.light_risk() < bad.light_risk()
 }
 
 test "the estimates agree with weighing and packing fruit one by one" {
@@ -45,7 +50,7 @@ test "the estimates agree with weighing and packing fruit one by one" {
   promised_grams = promised.to_int() else panic("it's about 3,500")
   found = estimate_of(Crop.fit(weights, scale_error), band.from, band.below, count, promised_grams)
   expect (F64(found.share) / F64(whole_crop) - F64(graded.size) / F64(picked)).abs() < 0.003
-  expect 3.5 < found.light_risk < 6.5
+  expect 3.5 < found.light_risk() < 6.5
   expect (F64(found.surplus_mg) / 1000.0 - surplus).abs() < 2.0
 }
 

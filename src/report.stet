@@ -76,7 +76,7 @@ fn packout(advice: Advice, lot_fruit: LotFruit) -> Text {
     total.add(expected)
     details: List<Text> = [
       (F64(estimate.surplus_mg) / 1000.0).to_fixed(0),
-      "{estimate.light_risk}%",
+      "{estimate.light_risk()}%",
       "{advised.sampled}",
     ]
 

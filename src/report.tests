@@ -87,7 +87,7 @@ fn expect_packout(report: Str, job: Job, packed: [Packed]) {
   var all_share = 0.0, all_trays = 0.0, all_value = 0.0, all_kg = 0.0
   for i, Packed { size, band } in packed {
     estimate = crop.estimate(band, size.count, size.promised_grams) else panic("it has no fruit")
-    expect estimate.light_risk <= job.policy.max_risk
+    expect estimate.light_risk() <= job.policy.max_risk
 
     (share, tray_surplus) = (F64(estimate.share) / 1e9, F64(estimate.surplus_mg) / 1000.0)
     trays = share * F64(job.lot_fruit) / F64(size.count)
@@ -95,7 +95,7 @@ fn expect_packout(report: Str, job: Job, packed: [Packed]) {
     row = rows[i + 1]
     expect row[0] == size.name and shows(row[5], tray_surplus, 0)
     expect_figures(row, share, trays, value, kg)
-    expect row[6..8] == ["{estimate.light_risk}%", "{sampled_in(job, band)}"]
+    expect row[6..8] == ["{estimate.light_risk()}%", "{sampled_in(job, band)}"]
     expect row[8..] == mark_for(job, band)
 
     all_share += share

@@ -13,24 +13,30 @@ pub spec fn estimate_for(size: TraySize, band: Band, answers: Answers) -> Estima
   answers.get((band, size.count, size.promised_grams))
 }
 
+// Neither estimate of the risk is over the limit.
+pub spec fn is_within(estimate: Estimate, max_risk: RiskLimit) -> Bool {
+  estimate.smoothed_risk <= max_risk
+    and if estimate.as_weighed_risk is some(risk) { risk <= max_risk }
+}
+
 pub spec fn is_safe(size: TraySize, band: Band, max_risk: RiskLimit, answers: Answers) -> Bool {
   is_permitted(size, band)
     and estimate_for(size, band, answers) is some(estimate)
-    and estimate.light_risk <= max_risk
+    and is_within(estimate, max_risk)
 }
 
 // `least` is the least risk of the size's permitted bands, or none if none of them has fruit.
 pub spec fn is_least_risk(least: Risk?, size: TraySize, answers: Answers) -> Bool {
   (every band: Band {
     if is_permitted(size, band) and estimate_for(size, band, answers) is some(estimate) {
-      least is some(risk) and risk <= estimate.light_risk
+      least is some(risk) and risk <= estimate.light_risk()
     }
   }) and if least is some(risk) { has_band_with(risk, size, answers) }
 }
 
 pub spec fn has_band_with(risk: Risk, size: TraySize, answers: Answers) -> Bool {
   any band: Band {
-    is_permitted(size, band) and estimate_for(size, band, answers)?.light_risk == risk
+    is_permitted(size, band) and estimate_for(size, band, answers)?.light_risk() == risk
   }
 }
 

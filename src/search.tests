@@ -1,5 +1,5 @@
 fn offer(from: Int, below: Int, value: Int, giveaway: Int = 0) -> Candidate {
-  estimate = Estimate { share: 1, light_risk: 0, surplus_mg: 0 }
+  estimate = Estimate { share: 1, smoothed_risk: 0, as_weighed_risk: 0, surplus_mg: 0 }
   Candidate { band: Band { from, below }, estimate, value, giveaway }
 }
 

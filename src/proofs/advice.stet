@@ -24,7 +24,7 @@ spec fn is_least_before(
   (every band: Band {
     if comes_before(band, from, below) and rules.is_permitted(size, band) {
       if rules.estimate_for(size, band, answers) is some(estimate) {
-        least is some(risk) and risk <= estimate.light_risk
+        least is some(risk) and risk <= estimate.light_risk()
       }
     }
   }) and if least is some(risk) { rules.has_band_with(risk, size, answers) }
