@@ -26,6 +26,12 @@ test "a risk is rounded up" {
   expect estimate_of(Crop.fit([100.0, 100.0], 0.0), 50, 150, 36, 3588).light_risk() == 0.01
 }
 
+// As weighed, this band has just over one fruit in a million.
+test "a band that barely has fruit as weighed gets its right risk" {
+  crop = Crop.fit([168.5, 175.4, 209.9, 210.8], 0.0)
+  expect crop.estimate(Band { from: 213, below: 215 }, 4, 852)?.as_weighed_risk == 1.90
+}
+
 test "a worse scale makes more trays light" {
   weights: List<FruitGrams> = [80.0, 90.0, 100.0, 110.0, 120.0]
   good = estimate_of(Crop.fit(weights, 0.5), 95, 105, 36, 3560)
