@@ -11,15 +11,18 @@ from __future__ import annotations
 
 import math
 from collections import Counter
+from collections.abc import Iterable
 from decimal import Decimal
 from itertools import accumulate, pairwise
+from operator import sub
 from statistics import NormalDist, quantiles
 
 from stet import Band, Estimate
 
 MAX_GRAMS = 1000  # max_grams in weights.stet
 WHOLE_CROP = 1_000_000_000  # whole_crop in crop.stet
-LEAST_SHARE = 1e-6  # Below this, float rounding would swamp a band's variance.
+SCALE = 10**30  # What 1 becomes in the running totals of Moments.
+LEAST_SHARE = SCALE // 1_000_000  # A band with less than this has no fruit.
 LEAST_BANDWIDTH = 0.5  # Weights that were recorded in whole grams mustn't look like spikes.
 AS_WEIGHED_STDEV = 0.5
 REACH = 9  # A float can't tell what lies beyond this many standard deviations from nothing.
@@ -56,18 +59,22 @@ def as_weighed(weights: list[float]) -> list[tuple[NormalDist, float]]:
 
 
 def moments_below(fruit: NormalDist, reading: NormalDist, grams: int) -> tuple[float, ...]:
-    """Integrates powers 0 to 3 of the true weight, over the fruit that read less than `grams`."""
+    """Integrates powers 0 to 3 of a weight's offset from the mean, for readings below `grams`."""
     share = reading.cdf(grams)
 
-    # These are powers of a weight's offset from the mean. `slope` is the part of a reading's offset
-    # that's expected to be real, so `edge` is the offset of the fruit that read just `grams`.
+    # `slope` is the part of a reading's offset that's expected to be real, so `edge` is the offset
+    # of the fruit that read just `grams`.
     slope = fruit.variance / reading.variance
     edge = slope * (grams - fruit.mean)
     first = -fruit.variance * reading.pdf(grams)
     second = fruit.variance * share + first * edge
     third = first * (edge**2 + fruit.variance * (3 - slope))
+    return share, first, second, third
 
-    mean = fruit.mean
+
+def about_zero(mean: float, offsets: Iterable[float]) -> tuple[float, ...]:
+    """Turns the moments of a weight's offset from `mean` into those of the weight itself."""
+    share, first, second, third = offsets
     return (
         share,
         mean * share + first,
@@ -90,7 +97,7 @@ def light_risk(excess: NormalDist, skewness: float) -> Decimal:
 
 
 class Moments:
-    """Has a whole crop's `moments_below`, for every whole gram."""
+    """Integrates powers 0 to 3 of a crop's true weights, for the readings below each whole gram."""
 
     def __init__(self, parts: list[tuple[NormalDist, float]], scale_error: float):
         steps = [[0.0] * (MAX_GRAMS + 1) for _ in range(4)]
@@ -100,9 +107,13 @@ class Moments:
             last = min(math.ceil(reading.mean + REACH * reading.stdev), MAX_GRAMS)
             moments = [moments_below(fruit, reading, grams) for grams in range(first, last + 1)]
             for grams, (befores, afters) in enumerate(pairwise(moments), first + 1):
-                for step, before, after in zip(steps, befores, afters):
-                    step[grams] += share * (after - before)
-        self.shares, self.weights, self.squares, self.cubes = map(list, map(accumulate, steps))
+                for step, moment in zip(steps, about_zero(fruit.mean, map(sub, afters, befores))):
+                    step[grams] += share * moment
+
+        # A band is the difference of two totals. In floats, rounding would swamp a thin one's skew.
+        self.shares, self.weights, self.squares, self.cubes = (
+            list(accumulate(round(moment * SCALE) for moment in step)) for step in steps
+        )
 
     def tray(self, band: Band, count: int, promised_grams: int) -> tuple[NormalDist, float] | None:
         """Returns a tray's excess over its promise and its skewness, if the band has fruit."""
@@ -116,14 +127,18 @@ class Moments:
         cube = (self.cubes[high] - self.cubes[low]) / share
         skewness = (cube - 3 * mean * variance - mean**3) / variance**1.5
 
-        # A tray adds up many independent fruit, so its weight is close to normal.
-        excess = NormalDist(count * mean - promised_grams, math.sqrt(count * variance))
+        # A tray adds up many independent fruit, so its weight is close to normal. Rounding to
+        # nanograms keeps float noise from taking an even chance up to 50.01%.
+        excess = NormalDist(round(count * mean - promised_grams, 9), math.sqrt(count * variance))
         return excess, skewness / math.sqrt(count)
 
 
 class Crop:
     def __init__(self, smoothed: Moments, weighed: Moments):
         self.smoothed, self.weighed = smoothed, weighed
+
+        # Rounding at the boundaries makes the shares of neighbouring bands add up exactly.
+        self.shares_below = [round(share * WHOLE_CROP / SCALE) for share in smoothed.shares]
 
     @staticmethod
     def fit(weights: list[float], scale_error: float) -> Crop:
@@ -138,13 +153,11 @@ class Crop:
 
         weighed = self.weighed.tray(band, count, promised_grams)
         excess, _ = smoothed
-        shares = self.smoothed.shares
 
         # A light tray counts as giving away nothing. It doesn't make up for a heavy one.
         surplus = excess.mean * (1 - excess.cdf(0)) + excess.variance * excess.pdf(0)
         return Estimate(
-            # Rounding at the boundaries makes the shares of neighbouring bands add up exactly.
-            share=round(shares[band.below] * WHOLE_CROP) - round(shares[band.from_] * WHOLE_CROP),
+            share=self.shares_below[band.below] - self.shares_below[band.from_],
             smoothed_risk=light_risk(*smoothed),
             as_weighed_risk=light_risk(*weighed) if weighed else None,
             surplus_mg=round(surplus * 1000),

@@ -26,6 +26,13 @@ test "a risk is rounded up" {
   expect estimate_of(Crop.fit([100.0, 100.0], 0.0), 50, 150, 36, 3588).light_risk() == 0.01
 }
 
+test "if the average tray just meets its promise, exactly half are light" {
+  for grams in 60..200 {
+    crop = Crop.fit([F64(grams), F64(grams)], 1.5)
+    expect estimate_of(crop, grams - 25, grams + 25, 36, 36 * grams).light_risk() == 50
+  }
+}
+
 // As weighed, this band has just over one fruit in a million.
 test "a band that barely has fruit as weighed gets its right risk" {
   crop = Crop.fit([168.5, 175.4, 209.9, 210.8], 0.0)
