@@ -225,6 +225,67 @@ test "far from every sampled weight, the smoothed estimate stands alone" with sc
   })
 }
 
+// When they're packed, 1.2% of these punnets are light.
+test "a small pack's report warns that its risk is rough" with scenarios {
+  with_tool(() => {
+    write_file("sample", weighings.as_csv(weighings.runty))
+    write_file("sizes", "{header}punnet,4,433,50,140,2\n")
+    expected = """
+      GRADER SETTINGS
+      Scale reading      Goes to
+      under 72 g         rejects
+      72 to under 140 g  size punnet
+      140 g and over     rejects
+
+      EXPECTED FROM 100,000 FRUIT
+      Size     Fruit    Trays     Value  Surplus kg  g/tray  Light  Sampled
+      punnet   98.8%  24703.4  49406.89      1123.0      45  0.74%      296
+      Packed   98.8%  24703.4  49406.89      1123.0
+      Rejects   1.2%
+
+      Light is the estimated share of light trays. The limit is 1.00%.
+      The risk is only rough for packs of fewer than 10 fruit, so check-weigh these: punnet.
+
+      """
+    expect run_command("{files} --scale-error 1.5") == CommandResult { stdout: expected }
+  })
+}
+
+test "the last note names each small pack in line order, packed or not" with scenarios {
+  with_tool(() => {
+    rows =
+      "jumbo,1,300,300,320,1\nten,10,1100,108,130,4\nnine,9,850,90,110,3\npair,2,180,98,104,0.1\n"
+    write_file("sample", weighings.as_csv(weighings.broad))
+    write_file("sizes", header + rows)
+    expected = """
+      GRADER SETTINGS
+      Scale reading       Goes to
+      under 90 g          rejects
+      90 to under 108 g   size nine
+      108 to under 130 g  size ten
+      130 g and over      rejects
+
+      EXPECTED FROM 100,000 FRUIT
+      Size     Fruit   Trays     Value  Surplus kg  g/tray  Light  Sampled
+      nine     32.2%  3576.1  10728.24       177.1      50  0.11%       32
+      ten      41.0%  4099.9  16399.65       323.6      79  0.01%       42
+      Packed   73.2%  7676.0  27127.89       500.7
+      Rejects  26.8%
+
+      NOT RECOMMENDED
+      size pair   it would add no earnings in its place in the order  uncertain
+      size jumbo  no fruit is expected in its range                   uncertain
+
+      Light is the estimated share of light trays. The limit is 1.00%.
+      An uncertain size has fewer than 30 sampled fruit. Weigh more before relying on it.
+      From light to heavy, the sizes are kept in this order: nine, pair, ten, jumbo.
+      The risk is only rough for packs of fewer than 10 fruit, so check-weigh these: nine, pair, jumbo.
+
+      """
+    expect run_command("{files} --scale-error 1.5") == CommandResult { stdout: expected }
+  })
+}
+
 test "a file that can't be used is named" with scenarios {
   with_tool(() => {
     expect run_command("--sample sample --sizes gone --scale-error 1")

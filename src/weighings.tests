@@ -24,3 +24,36 @@ pub const blended = """
   135.9 136.1 136.4 136.6 136.9 137.1 137.4 137.7 138.0 138.3 138.6 138.9 139.2 139.6 139.9 140.3
   140.8 141.2 141.7 142.2 142.8 143.5 144.2 145.0 146.1 147.4 149.3 153.1
   """
+
+// 300 fruit of 120 ± 5 g, with 2% near 70 g.
+pub const runty = """
+  63.1 66.6 68.9 71.1 73.4 76.9 105.4 107.2 108.1 108.7 109.2 109.6 109.9 110.2 110.5 110.8 111.0
+  111.2 111.4 111.6 111.7 111.9 112.1 112.2 112.3 112.5 112.6 112.7 112.9 113.0 113.1 113.2 113.3
+  113.4 113.5 113.6 113.7 113.8 113.9 114.0 114.1 114.1 114.2 114.3 114.4 114.5 114.5 114.6 114.7
+  114.8 114.8 114.9 115.0 115.1 115.1 115.2 115.3 115.3 115.4 115.5 115.5 115.6 115.7 115.7 115.8
+  115.8 115.9 116.0 116.0 116.1 116.1 116.2 116.2 116.3 116.4 116.4 116.5 116.5 116.6 116.6 116.7
+  116.7 116.8 116.8 116.9 116.9 117.0 117.0 117.1 117.1 117.2 117.2 117.3 117.3 117.4 117.4 117.5
+  117.5 117.6 117.6 117.7 117.7 117.8 117.8 117.9 117.9 118.0 118.0 118.1 118.1 118.1 118.2 118.2
+  118.3 118.3 118.4 118.4 118.5 118.5 118.6 118.6 118.6 118.7 118.7 118.8 118.8 118.9 118.9 118.9
+  119.0 119.0 119.1 119.1 119.2 119.2 119.3 119.3 119.3 119.4 119.4 119.5 119.5 119.6 119.6 119.6
+  119.7 119.7 119.8 119.8 119.9 119.9 119.9 120.0 120.0 120.1 120.1 120.1 120.2 120.2 120.3 120.3
+  120.4 120.4 120.4 120.5 120.5 120.6 120.6 120.7 120.7 120.7 120.8 120.8 120.9 120.9 121.0 121.0
+  121.1 121.1 121.1 121.2 121.2 121.3 121.3 121.4 121.4 121.4 121.5 121.5 121.6 121.6 121.7 121.7
+  121.8 121.8 121.9 121.9 121.9 122.0 122.0 122.1 122.1 122.2 122.2 122.3 122.3 122.4 122.4 122.5
+  122.5 122.6 122.6 122.7 122.7 122.8 122.8 122.9 122.9 123.0 123.0 123.1 123.1 123.2 123.2 123.3
+  123.3 123.4 123.4 123.5 123.5 123.6 123.6 123.7 123.8 123.8 123.9 123.9 124.0 124.0 124.1 124.2
+  124.2 124.3 124.3 124.4 124.5 124.5 124.6 124.7 124.7 124.8 124.9 124.9 125.0 125.1 125.2 125.2
+  125.3 125.4 125.5 125.5 125.6 125.7 125.8 125.9 125.9 126.0 126.1 126.2 126.3 126.4 126.5 126.6
+  126.7 126.8 126.9 127.0 127.1 127.3 127.4 127.5 127.7 127.8 127.9 128.1 128.3 128.4 128.6 128.8
+  129.0 129.2 129.5 129.8 130.1 130.4 130.8 131.3 131.9 132.8 134.6
+  """
+
+// 100 fruit of 110 ± 18 g.
+pub const broad = """
+  63.6 70.9 74.7 77.4 79.5 81.2 82.7 84.1 85.3 86.4 87.4 88.4 89.3 90.1 91.0 91.7 92.5 93.2 93.9
+  94.5 95.2 95.8 96.4 97.0 97.6 98.1 98.7 99.2 99.8 100.3 100.8 101.3 101.8 102.3 102.8 103.3 103.8
+  104.3 104.7 105.2 105.7 106.1 106.6 107.1 107.5 108.0 108.4 108.9 109.3 109.8 110.2 110.7 111.1
+  111.6 112.0 112.5 112.9 113.4 113.9 114.3 114.8 115.3 115.7 116.2 116.7 117.2 117.7 118.2 118.7
+  119.2 119.7 120.2 120.8 121.3 121.9 122.4 123.0 123.6 124.2 124.8 125.5 126.1 126.8 127.5 128.3
+  129.0 129.9 130.7 131.6 132.6 133.6 134.7 135.9 137.3 138.8 140.5 142.6 145.3 149.1 156.4
+  """
