@@ -45,7 +45,7 @@ pub fn Job.draw(seed: u64) -> Job {
 fn draw_size(edit rng: random.Rng, name: Str) -> TraySize {
   from = if rng.below(10) == 0 { 400 } else { 60 + rng.below(90) }
   width = 1 + rng.below(40)
-  count = one_of(edit rng, [1, 4, 18, 25, 33, 42])
+  count = one_of(edit rng, [1, 4, 9, 10, 18, 25, 33, 42])
   TraySize {
     name,
     count,

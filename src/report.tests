@@ -149,6 +149,12 @@ fn expect_footnotes(report: Str, job: Job) {
     notes += "From light to heavy, the sizes are kept in this order: {order}.\n"
   }
 
+  small = sizes.parse(job.sizes_csv()).filter(size => size.count <= 9).map(size => size.name)
+  if not small.is_empty() {
+    notes += "The risk is only rough for packs of fewer than 10 fruit, "
+    notes += "so check-weigh these: {small.join(", ")}.\n"
+  }
+
   expect report.ends_with(notes)
 }
 
