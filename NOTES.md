@@ -1,10 +1,8 @@
 # Notes
 
 ## Open questions
-- **Do you sell small packs?** Their estimated risk can be too low or far too high, with no warning.
-  A single fruit that's promised at 100 g is only packed from 107 to 137 g of the example's crop, even
-  on a perfect scale. The alternative is to add up their weights exactly, without a bell curve.
-  README.md has figures for this question.
+- **May a size's name have a comma in it?** It may, as before. But the report's notes put commas between
+  names, so there a size called "4, gold" reads like two.
 
 ## Rules that must always hold
 1. My boundaries are whole grams, and each is higher than the one before.
@@ -13,6 +11,7 @@
 4. No size takes readings outside its permitted range.
 5. A size with too few sampled fruit is marked as uncertain.
 6. No other boundaries that keep these rules, and the sizes' order, would be expected to earn me more.
+7. Every size with fewer than 10 fruit to a pack is named in the report's warning, and no other size is.
 
 ## Other rules
 - Sizes keep one order on the line: by promised weight for each fruit, or the nearest weight to that

@@ -46,6 +46,11 @@ An uncertain size has fewer than 30 sampled fruit. Weigh more before relying on 
 
 Surplus is the weight above the promise, for the whole lot and for the average tray.
 
+If any size has fewer than 10 fruit to a pack, recommended or not, the report ends by naming those
+sizes in their order on the line. That changes no boundary, mark or exit code.
+
+    The risk is only rough for packs of fewer than 10 fruit, so check-weigh these: nine, pair, jumbo.
+
 | Option | Meaning |
 |-|-|
 | `--sample FILE` | CSV with the column `weight_g`: two or more fruit, picked at random before grading |

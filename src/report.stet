@@ -3,13 +3,19 @@ import unicode
 import ./advice { Advice, Reason, SizeAdvice }
 import ./crop { Estimate, whole_crop }
 import ./grader { Setting }
-import ./sizes { TraySize }
+import ./sizes { Name, TraySize }
 
 pub type LotFruit = Int where it >= 1
 
 pub fn write(advice: Advice, lot_fruit: LotFruit) -> Text {
+  // If there are packs of fewer than 10 fruit, the report ends by naming just those, in order.
+  claim if advice.sizes.any(advised => advised.size.count < 10) {
+    small = advice.sizes.filter(advised => advised.size.count < 10)
+    result.ends_with(check_weigh(small.map(advised => advised.size.name)))
+  }
+
   sections = [settings(advice), packout(advice, lot_fruit), skipped(advice), footnotes(advice)]
-  sections.filter(section => not section.is_empty()).join("\n")
+  sections.filter(section => not section.is_empty()).join("\n") + small_pack_warning(advice)
 }
 
 fn settings(advice: Advice) -> Text {
@@ -122,4 +128,19 @@ fn footnotes(advice: Advice) -> Text {
   }
 
   text
+}
+
+// Fewer fruit than this don't add up to the bell curve that a risk is estimated from.
+const least_reliable_count = 10
+
+fn small_pack_warning(advice: Advice) -> Text {
+  claim result.is_empty() == advice.sizes.all(advised => advised.size.count >= 10)
+
+  small = advice.sizes.filter(advised => advised.size.count < least_reliable_count)
+  if small.is_empty() { "" } else { check_weigh(small.map(advised => advised.size.name)) }
+}
+
+fn check_weigh(names: [Name]) -> Text {
+  "The risk is only rough for packs of fewer than {least_reliable_count} fruit, "
+    + "so check-weigh these: {names.join(", ")}.\n"
 }
