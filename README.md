@@ -70,61 +70,87 @@ fruit. So to have a catch-all pack take the fruit above another size, raise its 
 The exit code is 1 if no size can be recommended, 2 for bad input, and 3 if the report can't be written.
 
 ## How far to trust the estimates
-src/crop.py uses `statistics.NormalDist` to smooth the sample, to add the scale's error, and to treat
-a tray's weight as normal. It raises the risk where a band has a few fruit far lighter than the rest.
-It assumes that a size's fruit are well mixed before they reach the trays.
+src/crop.py uses `statistics.NormalDist` to estimate each band's risk twice.
+1. **Smoothed.** Each sampled fruit is spread over the weights near it, and moved a little toward the
+   mean. Shares, trays, value, surplus and whether a band has fruit come from this alone.
+2. **As weighed.** Each fruit stays at its own weight, to a tenth of a gram, with a standard deviation
+   of 0.5 g. This finds the light trays that smoothing hides, as it does in a blended crop.
 
-The risk has no margin for the luck of the sample. In 100 trials with 300 fruit from a crop like the
-example's and a limit of 1%, sizes that weren't marked uncertain had a true risk of 0.4% on average,
-but a sixth were over the limit, and the worst was 3.3%. The worst uncertain size was 85%. Even with
-3,000 fruit, a tenth of the unmarked sizes were over. If light trays are costly, set a lower limit.
+**A band's risk is the higher of the two.** That's what is held to the limit, shown under Light and
+given as "at best". Where the second expects less than one fruit in a million in the band, the first
+stands alone. Otherwise it counts, even with no sampled weight in the band, and whatever
+`--min-sampled` is.
 
-**Small packs and blended crops are estimated less well.** A few fruit don't add up to a bell curve.
+Both add the scale's error, treat a tray's weight as normal, and raise the risk where a band has a few
+fruit far lighter than the rest. They assume that a size's fruit are well mixed before they reach the
+trays. No storage loss is allowed for, so add any to the promised weight.
+
+### The misses that remain
+**The risk has no margin for the luck of the sample.** If light trays are costly, set a lower limit.
+These are the true risks of the sizes that weren't marked uncertain, in 100 trials for each row, with
+the example's sizes and scale and a limit of 1%. The worst uncertain size was almost always light.
+
+| Crop, as mean ± deviation | Sampled | Average | Worst | Sizes over the limit |
+|-|-:|-:|-:|-:|
+| 110 ± 18 g | 300 | 0.4% | 3.5% | 1 in 8 |
+| The same | 3,000 | 0.4% | 4.3% | 1 in 20 |
+| 125 ± 10 g, with a third 85 ± 8 g | 300 | 0.4% | 6.5% | 1 in 7 |
+| The same | 3,000 | 0.3% | 3.0% | 1 in 14 |
+
+**A small pack's risk is only rough,** as the report warns. A few fruit don't add up to a bell curve.
 Near the middle of a crop, a true risk of about 1% was overstated by up to 4.5 points for single
-fruit, 0.7 for packs of four and 0.3 for trays of 18, and among its heaviest fruit by up to 27, 3.4
-and 1. That rejects fruit that could have been packed. But the risk is understated where one runt
-makes a small pack light, and it can be understated where a crop has two peaks, which smoothing
-blurs. These samples were spread evenly through their crops, so none of this is bad luck:
+fruit, 0.7 for packs of four and 0.3 for trays of 18. Among its heaviest fruit, the smoothed estimate
+alone was over by up to 27, 3.4 and 1. That rejects fruit that could have been packed. But the risk is
+understated where one runt makes a small pack light.
+
+**A blended crop's risk is overstated** on the light side of each peak, where smoothing errs the other
+way. And neither estimate can see fruit that the sample missed, such as rare runts. These samples were
+spread evenly through their crops, so none of this is bad luck:
 
 | Crop, as mean ± deviation | Sampled | Pack | Band | Estimated light | Packed light |
 |-|-:|-|-|-:|-:|
 | 110 ± 18 g | 5,000 | 1 fruit, 100 g | 105 to 129 g | 0.9% | 0.0% |
 | 120 ± 5 g, with 2% near 70 g | 5,000 | 4 fruit, 433 g | 50 to 140 g | 3.5% | 4.9% |
 | The same | 5,000 | 4 fruit, 433 g | 71 to 140 g | 0.8% | 1.5% |
+| The same | 20 | 22 fruit, 2,517 g | 50 to 140 g | 0.0% | 1.8% |
 | 125 ± 10 g, with a third 85 ± 8 g | 300 | 39 fruit, 3,450 g | 85 to 95 g | 3.8% | 3.9% |
+| The same | 300 | 25 fruit, 2,745 g | 105 to 115 g | 5.2% | 1.0% |
+| The same | 300 | 25 fruit, 3,659 g | 145 to 155 g | 0.5% | 0.8% |
 | The same, and one typed as 1,000 g | 101 | 36 fruit, 3,550 g | 95 to 105 g | 16.7% | 16.0% |
 
-Only the last has few enough fruit in its band to be marked uncertain. So keep each size's range
-narrow, run unlike orchards separately, and check the sample for typing mistakes. On a crop with one
-peak, one outlier among 20 to 100 fruit does less harm: shares were within 15%, and the estimated
-risk was 0.4 to 1.25 times the true one.
+Each row that falls well short is a small pack, or has few enough fruit in its band to be marked
+uncertain. On a crop with one peak, one outlier among 20 to 100 fruit does little harm: shares were
+within 15%, and the estimated risk was 1 to 2 times the true one.
 
 ## What's proved
 These hold whatever Python answers. So they're about estimated risk, and not about true risk.
 - The grader settings' boundaries are increasing whole grams, and every reading goes to exactly one
   size or to rejects. Each size gets its recommended band, and nothing else.
-- No recommended size has an estimated risk above the limit, or a band outside its permitted range.
-  That estimate is Python's answer for that band, with that size's count and promised weight, from
-  your sample and scale error.
+- No recommended size is over the limit by either estimate, or has a band outside its permitted range.
+  Those estimates are Python's answer for that band, with that size's count and promised weight, from
+  your sample and scale error. The band's risk is the higher of them.
 - A size is uncertain exactly when too few sampled fruit lie in its band, or in its permitted range
   if it's left out.
 - The advice is worked out from the parsed files and your options, and a run that succeeds prints
   that advice's report and nothing else.
+- If any size has fewer than 10 fruit to a pack, the report ends with the warning for just those
+  sizes, in order. Otherwise the warning is empty. Turning their names into its sentence is only tested.
 
 These also suppose that Python always gives one question the same answer.
-- No other boundaries that keep each size in its range and within the limit are expected to earn more,
-  with the sizes in the same order. For this, a fruit's price is rounded down to a billionth of a
-  cent, and a band in which Python expects no fruit doesn't count.
+- No other boundaries that keep each size in its range, and within the limit by both estimates, are
+  expected to earn more, with the sizes in the same order. For this, a fruit's price is rounded down to
+  a billionth of a cent, and a band in which Python expects no fruit doesn't count.
 - If a size is left out for having no fruit or no safe band, that's so, and the risk that's given is
   the least of all its bands. Any other size that's left out does have a safe band.
 
-The proofs start after the files are parsed, and stop before the advice and the settings become text.
-They don't rule out a crash.
+The proofs start after the files are parsed. Apart from the warning's place, they stop before the
+advice and the settings become text. They don't rule out a crash.
 
 ## What's only tested
 - Python's estimates, against textbook values and against packed trays of 1 to 42 fruit, in bands
-  all through five crops, and with outliers in small samples. The table's misses are among the tests.
-  So is its giving one question the same answer.
+  all through five crops, and with outliers in small samples. The last table's rows are among the
+  tests. So is its giving one question the same answer.
+- The estimate as weighed, and when it counts, against a slow model.
 - That ties go to the least giveaway, against a plain model on drawn jobs, and then to the higher
   boundaries, on a few examples.
 - The report's text. On drawn jobs, every boundary, name, mark, figure and reason is read back from it.

@@ -170,6 +170,9 @@ test light_trays {
   :runty, 5000, [], 4, 433, Band { from: 50, below: 140 }          => "3.5 4.9"
   :runty, 5000, [], 4, 433, Band { from: 71, below: 140 }          => "0.8 1.5"
   :runty, 5000, [], 22, 2517, Band { from: 50, below: 140 }        => "1.9 1.8"
+  :runty, 20, [], 22, 2517, Band { from: 50, below: 140 }          => "0.0 1.8"
   :blended, 300, [], 39, 3450, Band { from: 85, below: 95 }        => "3.8 3.9"
+  :blended, 300, [], 25, 2745, Band { from: 105, below: 115 }      => "5.2 1.0"
+  :blended, 300, [], 25, 3659, Band { from: 145, below: 155 }      => "0.5 0.8"
   :blended, 100, [1000.0], 36, 3550, Band { from: 95, below: 105 } => "16.7 16.0"
 }
