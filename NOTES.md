@@ -1,28 +1,34 @@
 # Notes
 
 ## Open questions
-- **May a size's name have a comma in it?** It may, as before. But the report's notes put commas between
-  names, so there a size called "4, gold" reads like two.
+None.
 
 ## Rules that must always hold
 1. My boundaries are whole grams, and each is higher than the one before.
 2. Whatever the scale reads, the fruit goes to exactly one size or to rejects.
-3. I'm never told to pack a size whose risk of light trays is above what I permit, by either estimate.
-4. No size takes readings outside its permitted range.
+3. I'm never told to pack a size whose risk of light trays is above what I permit, by either estimate,
+   whatever the contracts say.
+4. No size takes readings outside its permitted range, whatever the contracts say.
 5. A size with too few sampled fruit is marked as uncertain.
-6. No other boundaries that keep these rules, and the sizes' order, would be expected to earn me more.
+6. No other boundaries that keep these rules, and the sizes' order, leave fewer trays short of the
+   contracts. None that leave as few short would be expected to earn me more.
 7. Every size with fewer than 10 fruit to a pack is named in the report's warning, and no other size is.
 
 ## Other rules
 - Sizes keep one order on the line: by promised weight for each fruit, or the nearest weight to that
   in the size's range, then by `from_g` and `below_g`. After that, the one that promises less for each
   fruit goes first, then the fuller tray, then the cheaper. A name never moves a boundary.
+- A contract never changes that order.
 - Every size keeps its place in that order, even a catch-all pack that would earn more elsewhere.
 - A size is left out if none of its bands is safe, or if it adds no earnings in its place in the order.
+  But one that would be packed with every minimum at 0 "gives way to the contracts", and that alone
+  doesn't bring on the note about the order.
 - Fruit between two sizes is rejected if the lighter one isn't permitted to take it and it would make
   the heavier one too risky. Rejects earn nothing, and don't count as surplus.
-- The most earnings win, then the least giveaway, and then the higher boundaries. Giveaway has no
-  price of its own, so any gain outweighs any giveaway.
+- The least total shortfall wins, then the most earnings, then the least giveaway, and then the higher
+  boundaries. So one tray that's owed outweighs any earnings, and any gain outweighs any giveaway.
+- A shortfall counts whole trays, which are the expected trays rounded down. A size that's left out has
+  none. Earnings count fractions of a tray, at the extra price once they're above the maximum.
 - The sample is taken to be weighed accurately, and the grader's error to have no bias.
 - No storage loss is allowed for, and the risk has no margin for the luck of the sample.
 - By default, 1% of a size's trays may be light, and a size with under 30 sampled fruit is uncertain.
@@ -33,7 +39,8 @@
 - A size that's left out is marked uncertain by the sampled fruit in its whole permitted range.
 - In a size's name, each run of spaces, line breaks or control characters counts as one space, or as
   none at either end. Other invisible characters are dropped, and an accent is the same however it's
-  typed. Names that are then blank or the same are refused.
+  typed. Names that are then blank or the same are refused. A contract's name is cleaned the same way.
+- A name may have a comma in it, though the report's notes also put commas between names.
 - Tray counts are averages, so they have fractions. A light tray still counts at its full price.
 - These are refused as typing mistakes: a fruit, boundary or scale error above 1,000 g, a boundary
   below 1 g, more than 10,000 fruit in a tray, and a price that's zero, above a billion or finer than a cent.
