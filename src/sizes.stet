@@ -9,6 +9,11 @@ pub type Price = Money where 0 < it <= 1_000_000_000
 pub type Name = Text where not it.is_empty(), "can't be blank"
 pub type FruitPerTray = Int where 1 <= it <= 10_000
 pub type TrayGrams = Int where it >= 1
+pub type Trays = Int where 0 <= it <= 1_000_000_000
+pub type ExtraPrice = Money where 0 <= it <= 1_000_000_000
+
+// `min_trays` are owed. Up to `max_trays` fetch the size's price, and the rest `extra_price`.
+pub data Contract { min_trays: Trays = 0, max_trays: Trays? = none, extra_price: ExtraPrice = 0 }
 
 pub data TraySize {
   name: Name,
@@ -16,6 +21,7 @@ pub data TraySize {
   promised_grams: TrayGrams,
   permitted: Band,
   price: Price,
+  contract: Contract? = none,
 }
 
 data Row {
@@ -58,7 +64,7 @@ pub fn parse(text: Str) -> List<TraySize> {
 
 // The report's columns are two spaces apart, so a name with a wider gap could pass for a name and a
 // mark. And names that differ only in what isn't printed would look like one size.
-fn printed_name(typed: Str) -> Text {
+pub fn printed_name(typed: Str) -> Text {
   words = unicode.split_where(typed, c => c.is_space() or c.is_unsafe_to_print())
   unicode.nfc(words.map(word => visible(word)).filter(word => not word.is_empty()).join(" "))
 }

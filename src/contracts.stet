@@ -1,0 +1,46 @@
+// Reads what the exporter has promised its buyers, and how many trays they'll take.
+import csv
+import ./sheet { Invalid }
+import ./sizes { Contract, ExtraPrice, Name, TraySize, Trays, printed_name }
+
+data Row { size: Name, min_trays: Trays?, max_trays: Trays?, extra_price: ExtraPrice? }
+
+Row is csv.Csv
+
+// Returns the `listed` sizes, each with its contract if the file has one for it.
+pub fn parse(text: Str, listed: [TraySize]) -> List<TraySize> {
+  // A contract changes nothing else about a size, nor the sizes' order.
+  claim if succeeds {
+    result.size == listed.size and every i in 0..listed.size {
+      result[i] == TraySize { ..listed[i], contract: result[i].contract }
+    }
+  }
+
+  prices = Map.of(listed, size => (Text(size.name), size.price))
+  var contracts = Map<Text, Contract>()
+  for row in sheet.rows<Row>(text) {
+    name = printed_name(row.size)
+    if name.is_empty() { fail Invalid { message: "size: can't be blank" } }
+    price = prices.get(name) else fail Invalid { message: "size {name} isn't in the sizes file" }
+    if contracts.has(name) { fail Invalid { message: "size {name} is listed twice" } }
+    if row.fault(price) is some(fault) { fail Invalid { message: "size {name}: {fault}" } }
+    contracts[name] = Contract {
+      min_trays: row.min_trays else 0,
+      max_trays: row.max_trays,
+      extra_price: row.extra_price else 0,
+    }
+  }
+
+  if contracts.is_empty() { fail Invalid { message: "no contracts are listed" } }
+  listed.map(size => TraySize { ..size, contract: contracts.get(size.name) })
+}
+
+fn Row.fault(self, price: sizes.Price) -> Str? {
+  if @min_trays is some(least) and @max_trays is some(most) and least > most {
+    return "min_trays is above max_trays"
+  }
+
+  extra_price = try @extra_price
+  if @max_trays is none { return "extra_price needs max_trays" }
+  if extra_price > price { "extra_price is above the size's price" } else { none }
+}
