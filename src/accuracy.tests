@@ -139,7 +139,8 @@ test "a few runts in a wide range don't take the recommended band over the limit
   (fruit, permitted) = (harvest(:runty), Band { from: 50, below: 140 })
   size = TraySize { name: "a", count, promised_grams, permitted, price: 9 }
   weighed = Sample { weights: even_sample(fruit, 5000) }
-  advised = advice.advise(weighed, scale_error, [size], Policy { max_risk: 1, min_sampled: 30 })
+  policy = Policy { max_risk: 1, min_sampled: 30 }
+  advised = advice.advise(weighed, scale_error, [size], policy, 100_000)
   band = advised.bands()[0] else panic("the size is safe without the runts")
 
   packed = pack(fruit, band, count)

@@ -1,15 +1,17 @@
 // Decides which sizes to pack, and from which readings.
 part proofs/advice
 
-import ./crop { Answers, Crop, Estimate, Percent, Risk, ScaleError, python_gives }
+import big { Integer }
+import ./crop { Answers, Crop, Estimate, Percent, Risk, ScaleError, python_gives, whole_crop }
 import ./grader
 import ./rules { keeps_rules, total_earnings }
 import ./sample { Sample }
 import ./search { Candidate, Pick }
-import ./sizes { TraySize }
+import ./sizes { Money, TraySize }
 import ./weights { Band }
 
 pub type RiskLimit = Percent where 0 < it < 100
+pub type LotFruit = Int where it >= 1
 
 pub data Policy { max_risk: RiskLimit, min_sampled: Size }
 
@@ -22,7 +24,11 @@ pub fn SizeAdvice.band(self) -> Band? {
   if @verdict is :pack(band, _) { band } else { none }
 }
 
-pub type Advice { pub readonly policy: Policy, pub readonly sizes: List<SizeAdvice> }
+pub type Advice {
+  pub readonly policy: Policy,
+  pub readonly lot: LotFruit,
+  pub readonly sizes: List<SizeAdvice>,
+}
   // No recommended size exceeds the permitted risk by either estimate, or takes readings outside
   // its permitted range.
   claim every advised in @sizes {
@@ -61,8 +67,9 @@ pub fn advise(
   scale_error: ScaleError,
   sizes: [TraySize],
   policy: Policy,
+  lot: LotFruit,
 ) -> Advice {
-  claim result.policy == policy and result.sizes.size == sizes.size
+  claim result.policy == policy and result.lot == lot and result.sizes.size == sizes.size
   claim every i in 0..sizes.size { result.sizes[i].size == sizes[i] }
 
   // A size is uncertain exactly when too few sampled fruit lie between its boundaries, or in its
@@ -87,7 +94,8 @@ pub fn advise(
   claim every answers: Answers {
     every rival: List<Band?> {
       if python_gives(answers) and keeps_rules(sizes, rival, policy.max_risk, answers) {
-        total_earnings(sizes, rival, answers) <= total_earnings(sizes, result.bands(), answers)
+        total_earnings(sizes, rival, lot, answers)
+          <= total_earnings(sizes, result.bands(), lot, answers)
       }
     }
   }
@@ -112,13 +120,13 @@ pub fn advise(
     invariant every answers: Answers {
       if python_gives(answers) {
         every i in 0..done {
-          offers_every_safe_band(candidates[i], sizes[i], policy.max_risk, answers)
+          offers_every_safe_band(candidates[i], sizes[i], policy.max_risk, lot, answers)
             and rules.is_least_risk(least_risks[i], sizes[i], answers)
         }
       }
     }
 
-    (safe, least_risk) = survey(crop, size, policy.max_risk)
+    (safe, least_risk) = survey(crop, size, policy.max_risk, lot)
     candidates.push(safe)
     least_risks.push(least_risk)
   }
@@ -128,16 +136,17 @@ pub fn advise(
     with_evidence(sizes[i], verdict_for(picks[i], least_risks[i], policy), sample, policy)
   })
 
-  advice = Advice { policy, sizes: advised }
+  advice = Advice { policy, lot, sizes: advised }
   prove every answers: Answers {
     every rival: List<Band?> {
       if python_gives(answers) and keeps_rules(sizes, rival, policy.max_risk, answers) {
-        total_earnings(sizes, rival, answers) <= total_earnings(sizes, advice.bands(), answers)
+        total_earnings(sizes, rival, lot, answers)
+          <= total_earnings(sizes, advice.bands(), lot, answers)
       }
     }
   } by {
-    rival_is_a_plan(sizes, rival, candidates, policy.max_risk, answers)
-    value_is_earnings(sizes, advice.bands(), picks, candidates, answers)
+    rival_is_a_plan(sizes, rival, candidates, policy.max_risk, lot, answers)
+    value_is_earnings(sizes, advice.bands(), picks, candidates, lot, answers)
   }
 
   advice
@@ -145,12 +154,17 @@ pub fn advise(
 
 // Estimates every band that the size permits. Returns those that are safe enough, and the least
 // risk of any, which is none if no band has fruit.
-fn survey(crop: Crop, size: TraySize, max_risk: RiskLimit) -> (List<Candidate>, Risk?) {
+fn survey(
+  crop: Crop,
+  size: TraySize,
+  max_risk: RiskLimit,
+  lot: LotFruit,
+) -> (List<Candidate>, Risk?) {
   claim every each in result.0 { is_allowed(size, each.band, each.estimate, max_risk) }
   claim every each in result.0 { was_estimated(size, each.band, each.estimate) }
   claim every answers: Answers {
     if python_gives(answers) {
-      offers_every_safe_band(result.0, size, max_risk, answers)
+      offers_every_safe_band(result.0, size, max_risk, lot, answers)
         and rules.is_least_risk(result.1, size, answers)
     }
   }
@@ -160,7 +174,7 @@ fn survey(crop: Crop, size: TraySize, max_risk: RiskLimit) -> (List<Candidate>, 
     for below in from + 1..size.permitted.below + 1 {
       invariant every answers: Answers {
         if python_gives(answers) {
-          offers_bands_before(from, below, safe, size, max_risk, answers)
+          offers_bands_before(from, below, safe, size, max_risk, lot, answers)
             and is_least_before(from, below, least_risk, size, answers)
         }
       }
@@ -168,21 +182,48 @@ fn survey(crop: Crop, size: TraySize, max_risk: RiskLimit) -> (List<Candidate>, 
       band = Band { from, below }
       estimate = crop.estimate(band, size.count, size.promised_grams) else continue
       least_risk = min(least_risk else 100, estimate.light_risk())
-      if estimate.light_risk() <= max_risk { safe.push(candidate(size, band, estimate)) }
+      if estimate.light_risk() <= max_risk { safe.push(candidate(size, band, estimate, lot)) }
     }
   }
 
   (safe, least_risk)
 }
 
+fn candidate(size: TraySize, band: Band, estimate: Estimate, lot: LotFruit) -> Candidate {
+  giveaway = i128(estimate.surplus_mg) * estimate.share / size.count
+  Candidate { band, estimate, value: lot_value(size, estimate, lot), giveaway }
+}
+
 // A fruit's price is kept to this fraction of a cent. It's rounded before it's multiplied, so that
 // sizes which pay the same for a fruit tie exactly, and the giveaway decides between them.
 const price_precision = 1_000_000_000
 
-fn candidate(size: TraySize, band: Band, estimate: Estimate) -> Candidate {
-  fruit_price = i128(size.price.units) * price_precision / size.count
-  giveaway = i128(estimate.surplus_mg) * estimate.share / size.count
-  Candidate { band, estimate, value: fruit_price * estimate.share, giveaway }
+// What a band earns, exactly enough to find ties. The largest lots and prices would overflow an
+// i128.
+fn lot_value(size: TraySize, estimate: Estimate, lot: LotFruit) -> Integer {
+  claim result.value() == rules.earnings(size, estimate, lot)
+
+  if size.contract is some(contract)
+      and contract.max_trays is some(most)
+      and whole_trays(size, estimate, lot) >= most {
+    // This part isn't rounded, so that sizes whose buyers pay the same in all tie exactly too.
+    premium =
+      i128(size.price.units - contract.extra_price.units) * most * price_precision * whole_crop
+    return value_at(contract.extra_price, size, estimate, lot).add(Integer.from_i128(premium))
+  }
+
+  value_at(size.price, size, estimate, lot)
+}
+
+fn value_at(price: Money, size: TraySize, estimate: Estimate, lot: LotFruit) -> Integer {
+  fruit_price = i128(price.units) * price_precision / size.count
+  Integer.from_i128(fruit_price * estimate.share).mul_int(lot)
+}
+
+fn whole_trays(size: TraySize, estimate: Estimate, lot: LotFruit) -> Int {
+  claim result == rules.whole_trays(size, estimate, lot)
+
+  Int(i128(estimate.share) * lot / (whole_crop * size.count))
 }
 
 fn verdict_for(pick: Pick, least_risk: Risk?, policy: Policy) -> Verdict {

@@ -1,3 +1,4 @@
+import ./contracts
 import ./packhouse { Job }
 import ./sizes
 
@@ -13,11 +14,13 @@ fn read_sizes(rows: Str) -> List<TraySize> {
 }
 
 fn advice_for(rows: Str, policy: Policy = usual) -> List<SizeAdvice> {
-  advise(flat_sample(), 1.0, read_sizes(rows), policy).sizes
+  advise(flat_sample(), 1.0, read_sizes(rows), policy, 100_000).sizes
 }
 
-fn bands(rows: Str, policy: Policy = usual) -> Text {
-  advice_for(rows, policy)
+fn bands(rows: Str, policy: Policy = usual) -> Text { show_bands(advice_for(rows, policy)) }
+
+fn show_bands(advised: [SizeAdvice]) -> Text {
+  advised
     .map(each => if each.verdict is :pack(band, _) { "{band.from}..{band.below}" } else { "none" })
     .join(" ")
 }
@@ -76,6 +79,44 @@ test "a size that's left out is uncertain by the fruit in its permitted range" {
   expect found.verdict is :skip(_) and found.sampled == 45 and found.is_uncertain == expected
 }
 
+// By default, the lot has about 1,000 fruit in each gram.
+fn contracted(rows: Str, terms: Str, lot: LotFruit = 76_000) -> List<SizeAdvice> {
+  offered = contracts.parse("size,min_trays,max_trays,extra_price\n{terms}", read_sizes(rows))
+  advise(flat_sample(), 1.0, offered, usual, lot).sizes
+}
+
+test "past its maximum, a size keeps contested fruit only if its extra price pays more" {
+  rows = "a,36,3000,90,115,13\nb,30,3000,105,130,10"
+  expect show_bands(contracted(rows, "a,,100,12.01")) == "90..115 115..130"
+  expect show_bands(contracted(rows, "a,,100,11.99")) == "90..105 105..130"
+}
+
+test "an extra price that pays the same for a fruit leaves it to the giveaway" {
+  (price, terms) = each((13, "a,,100,12"), (12, "a,,500,12"), (12, "b,,600,10"))
+  expect show_bands(contracted("a,36,3000,90,115,{price}\nb,30,3000,105,130,10", terms))
+    == "90..105 105..130"
+}
+
+test "fruit that could only make worthless trays goes to rejects" {
+  expect show_bands(contracted("a,36,3000,90,115,13", "a,,100,")) == "90..94"
+  expect contracted("a,36,3000,90,115,13", "a,,0,")[0].verdict == :skip(:others_earn_more)
+}
+
+// Each size would earn 50.00, though a cent can be shared exactly among 25 fruit and not among 33.
+test "of two sizes whose buyers pay the same in all, the one that gives away less is packed" {
+  lot = each(76_000, 76_001, Int.max_value())
+  rows =
+    each("a,25,2400,100,101,10\nb,33,3290,100,101,5", "a,33,3200,100,101,10\nb,25,2490,100,101,5")
+  expect show_bands(contracted(rows, "a,,5,\nb,,10,", lot)) == "none 100..101"
+}
+
+test "a cent still counts at the largest lot and price" {
+  rows = "a,1,1,100,101,1000000000\nb,1,2,100,101,1000000000"
+  (most, expected) = each((999_999_999, "100..101 none"), (1_000_000_000, "none 100..101"))
+  terms = "a,,1000000000,999999999.99\nb,,{most},999999999.99"
+  expect show_bands(contracted(rows, terms, Int.max_value())) == expected
+}
+
 fn earnings(size: TraySize, estimate: Estimate) -> F64 {
   F64(estimate.share) / F64(size.count) * F64(size.price)
 }
@@ -108,7 +149,7 @@ test "no other safe boundaries earn more" (shapes: [Shape; 3]) {
   }
 
   (offered, fruit) = (read_sizes(rows), Sample { weights: [100.0, 104.0, 105.0, 112.0] })
-  earned = advise(fruit, 1.0, offered, usual).sizes.sum(each => {
+  earned = advise(fruit, 1.0, offered, usual, 100_000).sizes.sum(each => {
     if each.verdict is :pack(_, estimate) { earnings(each.size, estimate) } else { 0.0 }
   })
 
@@ -148,9 +189,10 @@ test "on whole jobs, the advice earns the most, and then gives away the least" (
   set_time_limit(120s)
   job = Job.draw(seed)
   offered = sizes.parse(job.sizes_csv())
-  scores = advise(job.sample, job.scale_error, offered, job.policy).sizes.map(each => {
-    if each.verdict is :pack(_, estimate) { score(each.size, estimate) } else { (0, 0.0) }
-  })
+  scores = advise(job.sample, job.scale_error, offered, job.policy, job.lot_fruit).sizes
+    .map(each => {
+      if each.verdict is :pack(_, estimate) { score(each.size, estimate) } else { (0, 0.0) }
+    })
 
   (most_earned, most_kept) = best_score(job, offered)
   expect scores.sum(each => each.0) == most_earned

@@ -2,9 +2,9 @@
 import cli
 import io
 import system
-import ./advice { Policy, RiskLimit }
+import ./advice { LotFruit, Policy, RiskLimit }
 import ./crop { ScaleError }
-import ./report { LotFruit }
+import ./report
 import ./sample
 import ./sheet
 import ./sizes
@@ -44,26 +44,25 @@ fn load<T: Owned>(file: cli.File, parse: fn(Str) -> T fails sheet.Invalid) -> T 
 
 fn run(options: Options) {
   // The advice is for the sample and the sizes as they were parsed, and the options as given.
-  claim before advice.advise(sampled, scale_error, tray_sizes, policy) {
+  claim before advice.advise(sampled, scale_error, tray_sizes, policy, lot) {
     (any sample.parse returned parsed { identical(parsed, sampled) })
       and (any sizes.parse returned parsed { parsed == tray_sizes })
       and identical(scale_error, options.scale_error)
       and policy.max_risk == options.max_risk
       and policy.min_sampled == options.min_sampled
+      and lot == options.fruit
   }
 
   // A run that succeeds has printed that advice's report, and nothing else.
   claim if succeeds {
-    any advice.advise returned advised {
-      io.printed() == report.write(advised, options.fruit).bytes
-    }
+    any advice.advise returned advised { io.printed() == report.write(advised).bytes }
   }
 
   sampled = load(options.sample, sample.parse)
   tray_sizes = load(options.sizes, sizes.parse)
   policy = Policy { max_risk: options.max_risk, min_sampled: options.min_sampled }
-  advised = advice.advise(sampled, options.scale_error, tray_sizes, policy)
-  io.write_stdout(report.write(advised, options.fruit)) catch e {
+  advised = advice.advise(sampled, options.scale_error, tray_sizes, policy, options.fruit)
+  io.write_stdout(report.write(advised)) catch e {
     fail Failure { exit_code: output_lost, message: "the report is incomplete: {e}" }
   }
 

@@ -1,20 +1,18 @@
 // Words the advice for the packhouse.
 import unicode
-import ./advice { Advice, Reason, SizeAdvice }
+import ./advice { Advice, LotFruit, Reason, SizeAdvice }
 import ./crop { Estimate, whole_crop }
 import ./grader { Setting }
 import ./sizes { Name, TraySize }
 
-pub type LotFruit = Int where it >= 1
-
-pub fn write(advice: Advice, lot_fruit: LotFruit) -> Text {
+pub fn write(advice: Advice) -> Text {
   // If there are packs of fewer than 10 fruit, the report ends by naming just those, in order.
   claim if advice.sizes.any(advised => advised.size.count < 10) {
     small = advice.sizes.filter(advised => advised.size.count < 10)
     result.ends_with(check_weigh(small.map(advised => advised.size.name)))
   }
 
-  sections = [settings(advice), packout(advice, lot_fruit), skipped(advice), footnotes(advice)]
+  sections = [settings(advice), packout(advice), skipped(advice), footnotes(advice)]
   sections.filter(section => not section.is_empty()).join("\n") + small_pack_warning(advice)
 }
 
@@ -47,13 +45,21 @@ fn mark(advised: SizeAdvice) -> List<Text> {
 // What a lot is expected to give, in one size or in all of them.
 type Yield { share: Int = 0, trays: F64 = 0.0, surplus_kg: F64 = 0.0, value: F64 = 0.0 }
 
-fn Yield.of(size: TraySize, estimate: Estimate, lot_fruit: LotFruit) -> Yield {
-  trays = F64(lot_fruit) * F64(estimate.share) / F64(whole_crop) / F64(size.count)
+fn Yield.of(size: TraySize, estimate: Estimate, lot: LotFruit) -> Yield {
+  trays = F64(lot) * F64(estimate.share) / F64(whole_crop) / F64(size.count)
   Yield {
     share: estimate.share,
     trays,
     surplus_kg: trays * F64(estimate.surplus_mg) / 1e6,
-    value: trays * F64(size.price),
+    value: value_of(size, trays),
+  }
+}
+
+fn value_of(size: TraySize, trays: F64) -> F64 {
+  if size.contract is some(contract) and contract.max_trays is some(most) and trays > F64(most) {
+    F64(most) * F64(size.price) + (trays - F64(most)) * F64(contract.extra_price)
+  } else {
+    trays * F64(size.price)
   }
 }
 
@@ -70,7 +76,7 @@ fn Yield.row(self, label: Str) -> List<Text> {
 
 fn percent(share: Int) -> Text { "{(100.0 * F64(share) / F64(whole_crop)).to_fixed(1)}%" }
 
-fn packout(advice: Advice, lot_fruit: LotFruit) -> Text {
+fn packout(advice: Advice) -> Text {
   var total = Yield {}
   var rows: List<List<Text>> = [
     ["Size", "Fruit", "Trays", "Value", "Surplus kg", "g/tray", "Light", "Sampled"],
@@ -78,7 +84,7 @@ fn packout(advice: Advice, lot_fruit: LotFruit) -> Text {
 
   for advised in advice.sizes {
     :pack(_, estimate) = advised.verdict else continue
-    expected = Yield.of(advised.size, estimate, lot_fruit)
+    expected = Yield.of(advised.size, estimate, advice.lot)
     total.add(expected)
     details: List<Text> = [
       (F64(estimate.surplus_mg) / 1000.0).to_fixed(0),
@@ -92,7 +98,7 @@ fn packout(advice: Advice, lot_fruit: LotFruit) -> Text {
   rows.push(total.row("Packed"))
   rows.push(["Rejects", percent(whole_crop - total.share)])
   alignments = [unicode.Align.left] + List.filled(rows[0].size - 1, unicode.Align.right)
-  "EXPECTED FROM {lot_fruit.with_commas()} FRUIT\n{unicode.format_table(rows, alignments)}"
+  "EXPECTED FROM {advice.lot.with_commas()} FRUIT\n{unicode.format_table(rows, alignments)}"
 }
 
 fn skipped(advice: Advice) -> Text {

@@ -116,7 +116,9 @@ fn expect_packout(report: Str, job: Job, packed: [Packed]) {
 fn expect_verdicts(report: Str, job: Job, packed: [Packed]) {
   var to_pack = List<Packed>(), left_out = List<Row>()
   offered = sizes.parse(job.sizes_csv())
-  for advised in advice.advise(job.sample, job.scale_error, offered, job.policy).sizes {
+  for advised in advice.advise(
+    job.sample, job.scale_error, offered, job.policy, job.lot_fruit,
+  ).sizes {
     why: Text = match advised.verdict {
       :pack(band, _) => {
         to_pack.push(Packed { size: advised.size, band })

@@ -1,5 +1,5 @@
 // What the packhouse's rules mean, for the claims in advice.stet. None of this is ever run.
-import ./advice { Reason, RiskLimit }
+import ./advice { LotFruit, Reason, RiskLimit }
 import ./crop { Answers, Estimate, Risk }
 import ./grader
 import ./sizes { TraySize }
@@ -65,28 +65,56 @@ pub spec fn keeps_rules(
   }
 }
 
-// What a size earns from its share of the crop, with a fruit's price in billionths of a cent.
-pub spec fn earnings(size: TraySize, estimate: Estimate) -> Int {
-  // It falls short of the trays times their price by less than one of those for each fruit.
-  claim result * size.count
-    <= size.price.units * 1_000_000_000 * estimate.share
-    < (result + estimate.share) * size.count
+pub spec fn whole_trays(size: TraySize, estimate: Estimate, lot: LotFruit) -> Int {
+  claim 0 <= result <= lot
 
-  size.price.units * 1_000_000_000 / size.count * estimate.share
+  estimate.share * lot / (1_000_000_000 * size.count)
 }
 
-pub spec fn band_earnings(size: TraySize, band: Band?, answers: Answers) -> Int {
+// What a size earns from its share of the lot: billionths of a fruit, at billionths of a cent.
+pub spec fn earnings(size: TraySize, estimate: Estimate, lot: LotFruit) -> Int {
+  // It falls short of the trays times their prices by less than one of those for each fruit.
+  claim result * size.count
+    <= at_tray_prices(size, estimate.share * lot) * 1_000_000_000
+    < (result + estimate.share * lot) * size.count
+
+  if size.contract is some(contract)
+      and contract.max_trays is some(most)
+      and whole_trays(size, estimate, lot) >= most {
+    contract.extra_price.units * 1_000_000_000 / size.count * estimate.share * lot
+      + (size.price.units - contract.extra_price.units) * most * 1_000_000_000 * 1_000_000_000
+  } else {
+    size.price.units * 1_000_000_000 / size.count * estimate.share * lot
+  }
+}
+
+// Counts each billionth of a fruit at the price of the tray that it's in, with no rounding.
+spec fn at_tray_prices(size: TraySize, fruit: Int) -> Int {
+  if size.contract is some(contract) and contract.max_trays is some(most) {
+    wanted = min(fruit, most * size.count * 1_000_000_000)
+    wanted * size.price.units + (fruit - wanted) * contract.extra_price.units
+  } else {
+    fruit * size.price.units
+  }
+}
+
+pub spec fn band_earnings(size: TraySize, band: Band?, lot: LotFruit, answers: Answers) -> Int {
   if band is some(packed) and estimate_for(size, packed, answers) is some(estimate) {
-    earnings(size, estimate)
+    earnings(size, estimate, lot)
   } else {
     0
   }
 }
 
-pub spec fn total_earnings(sizes: [TraySize], bands: [Band?], answers: Answers) -> Int {
+pub spec fn total_earnings(
+  sizes: [TraySize],
+  bands: [Band?],
+  lot: LotFruit,
+  answers: Answers,
+) -> Int {
   range_list(0, sizes.size).sum(i => {
     if sizes.get(i) is some(size) and bands.get(i) is some(band) {
-      band_earnings(size, band, answers)
+      band_earnings(size, band, lot, answers)
     } else {
       0
     }

@@ -1,9 +1,10 @@
 // Chooses the bands that are worth the most together, from each size's candidates.
+import big { Integer }
 import ./crop { Estimate }
 import ./weights { Band, max_grams }
 
 // A band that one size could be given. `value` and `giveaway` can be in any units.
-pub data Candidate { band: Band, estimate: Estimate, value: i128, giveaway: i128 }
+pub data Candidate { band: Band, estimate: Estimate, value: Integer, giveaway: i128 }
 
 // What one size is given, or none if it isn't packed.
 pub type Pick = Candidate?
@@ -25,7 +26,7 @@ pub spec fn is_below(picks: [Pick], grams: Int) -> Bool {
   }
 }
 
-pub spec fn total_value(picks: [Pick]) -> Int { picks.sum(pick => pick?.value else 0) }
+pub spec fn total_value(picks: [Pick]) -> Int { picks.sum(pick => pick?.value.value() else 0) }
 
 // `candidates` has a list for each size, from the lightest size to the heaviest.
 pub fn best_plan(candidates: [List<Candidate>]) -> List<Pick> {
@@ -42,26 +43,31 @@ pub fn best_plan(candidates: [List<Candidate>]) -> List<Pick> {
 }
 
 // A plan for the lightest few sizes, with its totals.
-type Draft { picks: List<Pick> = [], value: i128 = 0, giveaway: i128 = 0, boundary_sum: Int = 0 }
-  claim @value == total_value(@picks)
+type Draft {
+  picks: List<Pick> = [],
+  value: Integer = Integer.from_int(0),
+  giveaway: i128 = 0,
+  boundary_sum: Int = 0,
+}
+  claim @value.value() == total_value(@picks)
 
 // Where plans earn and give away the same, they differ in weights at which no fruit is expected.
 // The higher boundaries win, since a stray fruit then makes its tray heavy and not light.
 fn Draft.beats(self, other: Draft) -> Bool {
-  if @value != other.value { return @value > other.value }
+  if @value != other.value { return @value.compare(other.value) > 0 }
   if @giveaway != other.giveaway { return @giveaway < other.giveaway }
   @boundary_sum > other.boundary_sum
 }
 
 fn Draft.followed_by(self, pick: Pick) -> Draft {
   claim result.picks == @picks + [pick]
-  claim result.value == @value + (pick?.value else 0)
+  claim result.value.value() == @value.value() + (pick?.value.value() else 0)
 
   picks = @picks + [pick]
   candidate = pick else return Draft { ..self, picks }
   Draft {
     picks,
-    value: @value + candidate.value,
+    value: @value.add(candidate.value),
     giveaway: @giveaway + candidate.giveaway,
     boundary_sum: @boundary_sum + candidate.band.from + candidate.band.below,
   }
@@ -79,7 +85,7 @@ spec fn are_plans(best: [Draft], candidates: [List<Candidate>]) -> Bool {
 spec fn are_unbeaten(best: [Draft], candidates: [List<Candidate>]) -> Bool {
   every rival: List<Pick> {
     every grams in 0..best.size {
-      if fits(rival, candidates, grams) { total_value(rival) <= best[grams].value }
+      if fits(rival, candidates, grams) { total_value(rival) <= best[grams].value.value() }
     }
   }
 }
@@ -109,7 +115,7 @@ fn with_next_size(best: [Draft], candidates: [List<Candidate>]) -> List<Draft> {
 
   prove every rival: List<Pick> {
     every grams in 0..next.size {
-      if fits(rival, candidates, grams) { total_value(rival) <= next[grams].value }
+      if fits(rival, candidates, grams) { total_value(rival) <= next[grams].value.value() }
     }
   } by {
     no_rival_is_better(best, next, candidates, rival, grams)
@@ -122,15 +128,15 @@ fn with_next_size(best: [Draft], candidates: [List<Candidate>]) -> List<Draft> {
 spec fn accounts_for(next: [Draft], best: [Draft], offered: [Candidate]) -> Bool {
   next.size == max_grams + 1
     and best.size == max_grams + 1
-    and (every grams in 0..best.size { best[grams].value <= next[grams].value })
+    and (every grams in 0..best.size { best[grams].value.value() <= next[grams].value.value() })
     and every each in offered {
-      best[each.band.from].value + each.value <= next[each.band.below].value
+      best[each.band.from].value.value() + each.value.value() <= next[each.band.below].value.value()
     }
 }
 
 spec fn never_falls(drafts: [Draft]) -> Bool {
   every high in 0..drafts.size {
-    every low in 0..high { drafts[low].value <= drafts[high].value }
+    every low in 0..high { drafts[low].value.value() <= drafts[high].value.value() }
   }
 }
 
@@ -146,7 +152,7 @@ proof fn no_rival_is_better(
   require accounts_for(next, best, candidates[candidates.size - 1]) and never_falls(next)
   require 0 <= grams < next.size and fits(rival, candidates, grams)
 
-  claim total_value(rival) <= next[grams].value
+  claim total_value(rival) <= next[grams].value.value()
 
   last = candidates.size - 1
   ceiling = rival[last]?.band.from else grams
@@ -155,5 +161,5 @@ proof fn no_rival_is_better(
   prove fits(rival[..last], candidates[..last], ceiling)
 
   // So they can't beat the best plan that ends there.
-  prove total_value(rival[..last]) <= best[ceiling].value
+  prove total_value(rival[..last]) <= best[ceiling].value.value()
 }

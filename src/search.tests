@@ -1,7 +1,9 @@
 fn offer(from: Int, below: Int, value: Int, giveaway: Int = 0) -> Candidate {
   estimate = Estimate { share: 1, smoothed_risk: 0, as_weighed_risk: 0, surplus_mg: 0 }
-  Candidate { band: Band { from, below }, estimate, value, giveaway }
+  Candidate { band: Band { from, below }, estimate, value: Integer.from_int(value), giveaway }
 }
+
+fn Candidate.worth(self) -> i128 { @value.to_i128() else panic("these values are small") }
 
 test "a size gives up its best band if that leaves more for the next" {
   (wide, narrow, next) = (offer(80, 100, 10), offer(80, 90, 6), offer(90, 110, 5))
@@ -31,7 +33,7 @@ fn exhaustive(candidates: [List<Candidate>], floor: Int) -> (i128, i128) {
   var best = exhaustive(candidates[1..], floor)
   for candidate in lightest.filter(each => each.band.from >= floor) {
     (value, kept) = exhaustive(candidates[1..], candidate.band.below)
-    score = (value + candidate.value, kept - candidate.giveaway)
+    score = (value + candidate.worth(), kept - candidate.giveaway)
     if score > best { best = score }
   }
 
@@ -45,6 +47,6 @@ test "the search does as well as trying every plan" (offers: List<Offer>) {
   }
 
   picks = best_plan(candidates).filter_map(pick => pick)
-  expect (picks.sum(pick => pick.value), -picks.sum(pick => pick.giveaway))
+  expect (picks.sum(pick => pick.worth()), -picks.sum(pick => pick.giveaway))
     == exhaustive(candidates, 0)
 }

@@ -2,10 +2,15 @@
 part of advice
 
 // Each candidate has its own band's estimate, and is valued at what that earns.
-spec fn are_true_offers(offers: [Candidate], size: TraySize, answers: Answers) -> Bool {
+spec fn are_true_offers(
+  offers: [Candidate],
+  size: TraySize,
+  lot: LotFruit,
+  answers: Answers,
+) -> Bool {
   every each in offers {
     rules.estimate_for(size, each.band, answers) == each.estimate
-      and each.value == rules.earnings(size, each.estimate)
+      and each.value.value() == rules.earnings(size, each.estimate, lot)
   }
 }
 
@@ -36,9 +41,10 @@ spec fn offers_bands_before(
   offers: [Candidate],
   size: TraySize,
   max_risk: RiskLimit,
+  lot: LotFruit,
   answers: Answers,
 ) -> Bool {
-  are_true_offers(offers, size, answers) and every band: Band {
+  are_true_offers(offers, size, lot, answers) and every band: Band {
     if comes_before(band, from, below) and rules.is_safe(size, band, max_risk, answers) {
       any each in offers { each.band == band }
     }
@@ -49,9 +55,10 @@ spec fn offers_every_safe_band(
   offers: [Candidate],
   size: TraySize,
   max_risk: RiskLimit,
+  lot: LotFruit,
   answers: Answers,
 ) -> Bool {
-  offers_bands_before(size.permitted.below, 0, offers, size, max_risk, answers)
+  offers_bands_before(size.permitted.below, 0, offers, size, max_risk, lot, answers)
 }
 
 spec fn as_picks(bands: [Band?], candidates: [List<Candidate>]) -> [Pick] {
@@ -70,21 +77,23 @@ proof fn rival_is_a_plan(
   rival: [Band?],
   candidates: [List<Candidate>],
   max_risk: RiskLimit,
+  lot: LotFruit,
   answers: Answers,
 ) {
   require candidates.size == sizes.size and keeps_rules(sizes, rival, max_risk, answers)
   require every i in 0..sizes.size {
-    offers_every_safe_band(candidates[i], sizes[i], max_risk, answers)
+    offers_every_safe_band(candidates[i], sizes[i], max_risk, lot, answers)
   }
 
   claim search.is_plan(as_picks(rival, candidates), candidates)
-  claim search.total_value(as_picks(rival, candidates)) == total_earnings(sizes, rival, answers)
+  claim search.total_value(as_picks(rival, candidates))
+    == total_earnings(sizes, rival, lot, answers)
 
   picks = as_picks(rival, candidates)
 
   // Each of the rival's bands is safe, so it's among the candidates.
   prove every i in 0..sizes.size { picks[i]?.band == rival[i] }
-  value_is_earnings(sizes, rival, picks, candidates, answers)
+  value_is_earnings(sizes, rival, picks, candidates, lot, answers)
 }
 
 proof fn value_is_earnings(
@@ -92,16 +101,17 @@ proof fn value_is_earnings(
   bands: [Band?],
   picks: [Pick],
   candidates: [List<Candidate>],
+  lot: LotFruit,
   answers: Answers,
 ) {
   require candidates.size == sizes.size and bands.size == sizes.size
   require search.is_plan(picks, candidates)
-  require every i in 0..sizes.size { are_true_offers(candidates[i], sizes[i], answers) }
+  require every i in 0..sizes.size { are_true_offers(candidates[i], sizes[i], lot, answers) }
   require every i in 0..sizes.size { picks[i]?.band == bands[i] }
 
-  claim search.total_value(picks) == total_earnings(sizes, bands, answers)
+  claim search.total_value(picks) == total_earnings(sizes, bands, lot, answers)
 
   prove every i in 0..sizes.size {
-    (picks[i]?.value else 0) == rules.band_earnings(sizes[i], bands[i], answers)
+    (picks[i]?.value.value() else 0) == rules.band_earnings(sizes[i], bands[i], lot, answers)
   }
 }
