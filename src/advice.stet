@@ -4,7 +4,7 @@ part proofs/advice
 import big { Integer }
 import ./crop { Answers, Crop, Estimate, Percent, Risk, ScaleError, python_gives, whole_crop }
 import ./grader
-import ./rules { keeps_rules, total_earnings }
+import ./rules { is_no_better, keeps_rules, total_earnings, total_shortfall }
 import ./sample { Sample }
 import ./search { Candidate, Pick }
 import ./sizes { Money, TraySize }
@@ -90,12 +90,12 @@ pub fn advise(
     if advised.verdict is :pack(band, estimate) { was_estimated(advised.size, band, estimate) }
   }
 
-  // No other boundaries that keep the rules would be expected to earn more.
+  // No other boundaries that keep the rules leave fewer trays short, and none that leave as few
+  // would be expected to earn more.
   claim every answers: Answers {
     every rival: List<Band?> {
       if python_gives(answers) and keeps_rules(sizes, rival, policy.max_risk, answers) {
-        total_earnings(sizes, rival, lot, answers)
-          <= total_earnings(sizes, result.bands(), lot, answers)
+        is_no_better(sizes, rival, result.bands(), lot, answers)
       }
     }
   }
@@ -140,13 +140,12 @@ pub fn advise(
   prove every answers: Answers {
     every rival: List<Band?> {
       if python_gives(answers) and keeps_rules(sizes, rival, policy.max_risk, answers) {
-        total_earnings(sizes, rival, lot, answers)
-          <= total_earnings(sizes, advice.bands(), lot, answers)
+        is_no_better(sizes, rival, advice.bands(), lot, answers)
       }
     }
   } by {
     rival_is_a_plan(sizes, rival, candidates, policy.max_risk, lot, answers)
-    value_is_earnings(sizes, advice.bands(), picks, candidates, lot, answers)
+    score_is_true(sizes, advice.bands(), picks, candidates, lot, answers)
   }
 
   advice
@@ -191,7 +190,8 @@ fn survey(
 
 fn candidate(size: TraySize, band: Band, estimate: Estimate, lot: LotFruit) -> Candidate {
   giveaway = i128(estimate.surplus_mg) * estimate.share / size.count
-  Candidate { band, estimate, value: lot_value(size, estimate, lot), giveaway }
+  filled = min(whole_trays(size, estimate, lot), size.owed())
+  Candidate { band, estimate, filled, value: lot_value(size, estimate, lot), giveaway }
 }
 
 // A fruit's price is kept to this fraction of a cent. It's rounded before it's multiplied, so that

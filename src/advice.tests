@@ -117,6 +117,22 @@ test "a cent still counts at the largest lot and price" {
   expect show_bands(contracted(rows, terms, Int.max_value())) == expected
 }
 
+test "a minimum takes just enough fruit from a size that pays more" {
+  rows = "a,36,3000,90,115,10\nb,30,3000,105,130,10"
+  expect show_bands(contracted(rows, "a,1,,")) == "90..105 105..130"
+  expect show_bands(contracted(rows, "a,540,,")) == "90..110 110..130"
+}
+
+test "no minimum takes a size over the risk limit or out of its range" {
+  expect show_bands(contracted("a,36,3600,80,110,10", "a,1000000000,,")) == "94..110"
+  expect contracted("a,36,3600,80,95,10", "a,1,,")[0].verdict == :skip(:too_risky(100))
+}
+
+test "when both sizes are short, contested fruit goes where it fills more trays" {
+  rows = "a,36,3000,90,115,99\nb,30,3000,105,130,10"
+  expect show_bands(contracted(rows, "a,9000,,\nb,9000,,")) == "90..105 105..130"
+}
+
 fn earnings(size: TraySize, estimate: Estimate) -> F64 {
   F64(estimate.share) / F64(size.count) * F64(size.price)
 }

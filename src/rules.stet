@@ -120,3 +120,45 @@ pub spec fn total_earnings(
     }
   })
 }
+
+pub spec fn band_trays(size: TraySize, band: Band?, lot: LotFruit, answers: Answers) -> Int {
+  if band is some(packed) and estimate_for(size, packed, answers) is some(estimate) {
+    whole_trays(size, estimate, lot)
+  } else {
+    0
+  }
+}
+
+pub spec fn shortfall(size: TraySize, trays: Int) -> Int {
+  if size.contract is some(contract) { max(contract.min_trays - trays, 0) } else { 0 }
+}
+
+pub spec fn total_shortfall(
+  sizes: [TraySize],
+  bands: [Band?],
+  lot: LotFruit,
+  answers: Answers,
+) -> Int {
+  range_list(0, sizes.size).sum(i => {
+    if sizes.get(i) is some(size) and bands.get(i) is some(band) {
+      shortfall(size, band_trays(size, band, lot, answers))
+    } else {
+      0
+    }
+  })
+}
+
+// `rival` leaves more trays short than `bands` do, or else as many, and earns no more.
+pub spec fn is_no_better(
+  sizes: [TraySize],
+  rival: [Band?],
+  bands: [Band?],
+  lot: LotFruit,
+  answers: Answers,
+) -> Bool {
+  more_short =
+    total_shortfall(sizes, rival, lot, answers) - total_shortfall(sizes, bands, lot, answers)
+  more_earned =
+    total_earnings(sizes, rival, lot, answers) - total_earnings(sizes, bands, lot, answers)
+  more_short > 0 or (more_short == 0 and more_earned <= 0)
+}

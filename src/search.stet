@@ -1,10 +1,20 @@
-// Chooses the bands that are worth the most together, from each size's candidates.
+// Chooses the bands that do best together, from each size's candidates.
 import big { Integer }
 import ./crop { Estimate }
+import ./sizes { Trays }
 import ./weights { Band, max_grams }
 
 // A band that one size could be given. `value` and `giveaway` can be in any units.
-pub data Candidate { band: Band, estimate: Estimate, value: Integer, giveaway: i128 }
+pub data Candidate {
+  band: Band,
+  estimate: Estimate,
+  filled: Trays,  // how many of the trays that are owed it would fill
+  value: Integer,
+  giveaway: i128,
+}
+
+// Whether filling the trays that are owed comes before any value, or counts for nothing.
+pub type Aim = minimums_first | value_only
 
 // What one size is given, or none if it isn't packed.
 pub type Pick = Candidate?
@@ -26,18 +36,34 @@ pub spec fn is_below(picks: [Pick], grams: Int) -> Bool {
   }
 }
 
-pub spec fn total_value(picks: [Pick]) -> Int { picks.sum(pick => pick?.value.value() else 0) }
+pub spec data Score { filled: Int, value: Int }
+
+pub spec fn total_score(picks: [Pick]) -> Score {
+  Score {
+    filled: picks.sum(pick => pick?.filled else 0),
+    value: picks.sum(pick => pick?.value.value() else 0),
+  }
+}
+
+spec fn Score.plus(self, pick: Pick) -> Score {
+  Score { filled: @filled + (pick?.filled else 0), value: @value + (pick?.value.value() else 0) }
+}
+
+pub spec fn Score.is_at_most(self, other: Score, aim: Aim) -> Bool {
+  if aim is :minimums_first and @filled != other.filled { return @filled < other.filled }
+  @value <= other.value
+}
 
 // `candidates` has a list for each size, from the lightest size to the heaviest.
-pub fn best_plan(candidates: [List<Candidate>]) -> List<Pick> {
+pub fn best_plan(candidates: [List<Candidate>], aim: Aim = :minimums_first) -> List<Pick> {
   claim is_plan(result, candidates)
   claim every rival: List<Pick> {
-    if is_plan(rival, candidates) { total_value(rival) <= total_value(result) }
+    if is_plan(rival, candidates) { total_score(rival).is_at_most(total_score(result), aim) }
   }
 
   // best[grams] is the best plan for the sizes so far that only takes readings below `grams`.
   var best = List.filled(max_grams + 1, Draft {})
-  for done in 0..candidates.size { best = with_next_size(best, candidates[..done + 1]) }
+  for done in 0..candidates.size { best = with_next_size(best, candidates[..done + 1], aim) }
 
   best[max_grams].picks
 }
@@ -45,15 +71,19 @@ pub fn best_plan(candidates: [List<Candidate>]) -> List<Pick> {
 // A plan for the lightest few sizes, with its totals.
 type Draft {
   picks: List<Pick> = [],
+  filled: Int = 0,
   value: Integer = Integer.from_int(0),
   giveaway: i128 = 0,
   boundary_sum: Int = 0,
 }
-  claim @value.value() == total_value(@picks)
+  claim @filled == total_score(@picks).filled and @value.value() == total_score(@picks).value
 
-// Where plans earn and give away the same, they differ in weights at which no fruit is expected.
+spec fn Draft.score(self) -> Score { Score { filled: @filled, value: @value.value() } }
+
+// Where plans score and give away the same, they differ in weights at which no fruit is expected.
 // The higher boundaries win, since a stray fruit then makes its tray heavy and not light.
-fn Draft.beats(self, other: Draft) -> Bool {
+fn Draft.beats(self, other: Draft, aim: Aim) -> Bool {
+  if aim is :minimums_first and @filled != other.filled { return @filled > other.filled }
   if @value != other.value { return @value.compare(other.value) > 0 }
   if @giveaway != other.giveaway { return @giveaway < other.giveaway }
   @boundary_sum > other.boundary_sum
@@ -61,12 +91,13 @@ fn Draft.beats(self, other: Draft) -> Bool {
 
 fn Draft.followed_by(self, pick: Pick) -> Draft {
   claim result.picks == @picks + [pick]
-  claim result.value.value() == @value.value() + (pick?.value.value() else 0)
+  claim result.score() == @score().plus(pick)
 
   picks = @picks + [pick]
   candidate = pick else return Draft { ..self, picks }
   Draft {
     picks,
+    filled: @filled + candidate.filled,
     value: @value.add(candidate.value),
     giveaway: @giveaway + candidate.giveaway,
     boundary_sum: @boundary_sum + candidate.band.from + candidate.band.below,
@@ -82,61 +113,61 @@ spec fn are_plans(best: [Draft], candidates: [List<Candidate>]) -> Bool {
     and every grams in 0..best.size { fits(best[grams].picks, candidates, grams) }
 }
 
-spec fn are_unbeaten(best: [Draft], candidates: [List<Candidate>]) -> Bool {
+spec fn are_unbeaten(best: [Draft], candidates: [List<Candidate>], aim: Aim) -> Bool {
   every rival: List<Pick> {
     every grams in 0..best.size {
-      if fits(rival, candidates, grams) { total_value(rival) <= best[grams].value.value() }
+      if fits(rival, candidates, grams) { total_score(rival).is_at_most(best[grams].score(), aim) }
     }
   }
 }
 
 // Takes the best plans for all but the last of the sizes, and returns those for all of them.
-fn with_next_size(best: [Draft], candidates: [List<Candidate>]) -> List<Draft> {
+fn with_next_size(best: [Draft], candidates: [List<Candidate>], aim: Aim) -> List<Draft> {
   proved require candidates.size > 0 and are_plans(best, candidates[..candidates.size - 1])
-  proved require are_unbeaten(best, candidates[..candidates.size - 1])
+  proved require are_unbeaten(best, candidates[..candidates.size - 1], aim)
 
-  claim are_plans(result, candidates) and are_unbeaten(result, candidates)
+  claim are_plans(result, candidates) and are_unbeaten(result, candidates, aim)
 
   offered = candidates[candidates.size - 1]
   var next = best.map(draft => draft.followed_by(none))
   for done, candidate in offered {
-    invariant are_plans(next, candidates) and accounts_for(next, best, offered[..done])
+    invariant are_plans(next, candidates) and accounts_for(next, best, offered[..done], aim)
 
     draft = best[candidate.band.from].followed_by(candidate)
-    if draft.beats(next[candidate.band.below]) { next[candidate.band.below] = draft }
+    if draft.beats(next[candidate.band.below], aim) { next[candidate.band.below] = draft }
   }
 
   // A plan that fits below one weight also fits below the next.
   for grams in 1..next.size {
-    invariant are_plans(next, candidates) and accounts_for(next, best, offered)
+    invariant are_plans(next, candidates) and accounts_for(next, best, offered, aim)
 
-    if next[grams - 1].beats(next[grams]) { next[grams] = next[grams - 1] }
+    if next[grams - 1].beats(next[grams], aim) { next[grams] = next[grams - 1] }
   }
 
   prove every rival: List<Pick> {
     every grams in 0..next.size {
-      if fits(rival, candidates, grams) { total_value(rival) <= next[grams].value.value() }
+      if fits(rival, candidates, grams) { total_score(rival).is_at_most(next[grams].score(), aim) }
     }
   } by {
-    no_rival_is_better(best, next, candidates, rival, grams)
+    no_rival_is_better(best, next, candidates, rival, grams, aim)
   }
 
   next
 }
 
-// `next` is worth as much as each plan in `best`, alone or followed by a candidate that fits it.
-spec fn accounts_for(next: [Draft], best: [Draft], offered: [Candidate]) -> Bool {
+// `next` scores as well as each plan in `best`, alone or followed by a candidate that fits it.
+spec fn accounts_for(next: [Draft], best: [Draft], offered: [Candidate], aim: Aim) -> Bool {
   next.size == max_grams + 1
     and best.size == max_grams + 1
-    and (every grams in 0..best.size { best[grams].value.value() <= next[grams].value.value() })
+    and (every grams in 0..best.size { best[grams].score().is_at_most(next[grams].score(), aim) })
     and every each in offered {
-      best[each.band.from].value.value() + each.value.value() <= next[each.band.below].value.value()
+      best[each.band.from].score().plus(each).is_at_most(next[each.band.below].score(), aim)
     }
 }
 
-spec fn never_falls(drafts: [Draft]) -> Bool {
+spec fn never_falls(drafts: [Draft], aim: Aim) -> Bool {
   every high in 0..drafts.size {
-    every low in 0..high { drafts[low].value.value() <= drafts[high].value.value() }
+    every low in 0..high { drafts[low].score().is_at_most(drafts[high].score(), aim) }
   }
 }
 
@@ -147,12 +178,13 @@ proof fn no_rival_is_better(
   candidates: [List<Candidate>],
   rival: [Pick],
   grams: Int,
+  aim: Aim,
 ) {
-  require candidates.size > 0 and are_unbeaten(best, candidates[..candidates.size - 1])
-  require accounts_for(next, best, candidates[candidates.size - 1]) and never_falls(next)
+  require candidates.size > 0 and are_unbeaten(best, candidates[..candidates.size - 1], aim)
+  require accounts_for(next, best, candidates[candidates.size - 1], aim) and never_falls(next, aim)
   require 0 <= grams < next.size and fits(rival, candidates, grams)
 
-  claim total_value(rival) <= next[grams].value.value()
+  claim total_score(rival).is_at_most(next[grams].score(), aim)
 
   last = candidates.size - 1
   ceiling = rival[last]?.band.from else grams
@@ -161,5 +193,5 @@ proof fn no_rival_is_better(
   prove fits(rival[..last], candidates[..last], ceiling)
 
   // So they can't beat the best plan that ends there.
-  prove total_value(rival[..last]) <= best[ceiling].value.value()
+  prove total_score(rival[..last]).is_at_most(best[ceiling].score(), aim)
 }

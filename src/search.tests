@@ -1,6 +1,12 @@
-fn offer(from: Int, below: Int, value: Int, giveaway: Int = 0) -> Candidate {
+fn offer(from: Int, below: Int, value: Int, giveaway: Int = 0, filled: Trays = 0) -> Candidate {
   estimate = Estimate { share: 1, smoothed_risk: 0, as_weighed_risk: 0, surplus_mg: 0 }
-  Candidate { band: Band { from, below }, estimate, value: Integer.from_int(value), giveaway }
+  Candidate {
+    band: Band { from, below },
+    estimate,
+    filled,
+    value: Integer.from_int(value),
+    giveaway,
+  }
 }
 
 fn Candidate.worth(self) -> i128 { @value.to_i128() else panic("these values are small") }
@@ -23,17 +29,27 @@ test "a tie goes to the least giveaway, and then to the higher boundaries" {
   expect best_plan([[offer(80, 95, 5), offer(85, 90, 5), offer(82, 95, 5)]]) == [offer(82, 95, 5)]
 }
 
+test "one tray that's owed outweighs any value, unless only value is the aim" {
+  (dear, owed) = (offer(80, 100, 1_000_000), offer(90, 110, 0, filled: 1))
+  expect best_plan([[dear], [owed]], :minimums_first) == [none, owed]
+  expect best_plan([[dear], [owed]], :value_only) == [dear, none]
+}
+
 // With so few values, bands often overlap, touch and tie.
 type Few = Int where 1 <= it <= 4
-type Offer { size: Few, from: Few, width: Few, value: Few, giveaway: Few }
+type Offer { size: Few, from: Few, width: Few, filled: Few, value: Few, giveaway: Few }
 
-// Tries every plan, and returns the best one's value and negated giveaway.
-fn exhaustive(candidates: [List<Candidate>], floor: Int) -> (i128, i128) {
-  lightest = candidates.first() else return (0, 0)
-  var best = exhaustive(candidates[1..], floor)
+fn Candidate.credit(self, aim: Aim) -> Int {
+  if aim is :value_only { 0 } else { @filled }
+}
+
+// Tries every plan, and returns the best one's filled trays, value and negated giveaway.
+fn exhaustive(candidates: [List<Candidate>], floor: Int, aim: Aim) -> (Int, i128, i128) {
+  lightest = candidates.first() else return (0, 0, 0)
+  var best = exhaustive(candidates[1..], floor, aim)
   for candidate in lightest.filter(each => each.band.from >= floor) {
-    (value, kept) = exhaustive(candidates[1..], candidate.band.below)
-    score = (value + candidate.worth(), kept - candidate.giveaway)
+    (filled, value, kept) = exhaustive(candidates[1..], candidate.band.below, aim)
+    score = (filled + candidate.credit(aim), value + candidate.worth(), kept - candidate.giveaway)
     if score > best { best = score }
   }
 
@@ -43,10 +59,14 @@ fn exhaustive(candidates: [List<Candidate>], floor: Int) -> (i128, i128) {
 test "the search does as well as trying every plan" (offers: List<Offer>) {
   var candidates = List.filled(4, List<Candidate>())
   for it in offers {
-    candidates[it.size - 1].push(offer(it.from, it.from + it.width, it.value, it.giveaway))
+    candidate = offer(it.from, it.from + it.width, it.value, it.giveaway, it.filled / 2)
+    candidates[it.size - 1].push(candidate)
   }
 
-  picks = best_plan(candidates).filter_map(pick => pick)
-  expect (picks.sum(pick => pick.worth()), -picks.sum(pick => pick.giveaway))
-    == exhaustive(candidates, 0)
+  for aim in Aim.all {
+    picks = best_plan(candidates, aim).filter_map(pick => pick)
+    filled = picks.sum(pick => pick.credit(aim))
+    expect (filled, picks.sum(pick => pick.worth()), -picks.sum(pick => pick.giveaway))
+      == exhaustive(candidates, 0, aim)
+  }
 }

@@ -24,6 +24,8 @@ pub data TraySize {
   contract: Contract? = none,
 }
 
+pub fn TraySize.owed(self) -> Trays { @contract?.min_trays else 0 }
+
 data Row {
   size: Name,
   count: FruitPerTray,

@@ -1,7 +1,7 @@
-// Carries the search's proof, which is about candidates, over to bands and what they earn.
+// Carries the search's proof, which is about candidates, over to bands and what they give.
 part of advice
 
-// Each candidate has its own band's estimate, and is valued at what that earns.
+// Each candidate has its own band's estimate, and is scored by what that fills and earns.
 spec fn are_true_offers(
   offers: [Candidate],
   size: TraySize,
@@ -10,6 +10,8 @@ spec fn are_true_offers(
 ) -> Bool {
   every each in offers {
     rules.estimate_for(size, each.band, answers) == each.estimate
+      and size.owed() - each.filled
+        == rules.shortfall(size, rules.whole_trays(size, each.estimate, lot))
       and each.value.value() == rules.earnings(size, each.estimate, lot)
   }
 }
@@ -71,6 +73,17 @@ spec fn as_picks(bands: [Band?], candidates: [List<Candidate>]) -> [Pick] {
   })
 }
 
+spec fn is_score_of(
+  score: search.Score,
+  sizes: [TraySize],
+  bands: [Band?],
+  lot: LotFruit,
+  answers: Answers,
+) -> Bool {
+  score.filled + total_shortfall(sizes, bands, lot, answers) == sizes.sum(size => size.owed())
+    and score.value == total_earnings(sizes, bands, lot, answers)
+}
+
 // Any boundaries that keep the rules are a plan that the search could have chosen.
 proof fn rival_is_a_plan(
   sizes: [TraySize],
@@ -86,17 +99,16 @@ proof fn rival_is_a_plan(
   }
 
   claim search.is_plan(as_picks(rival, candidates), candidates)
-  claim search.total_value(as_picks(rival, candidates))
-    == total_earnings(sizes, rival, lot, answers)
+  claim is_score_of(search.total_score(as_picks(rival, candidates)), sizes, rival, lot, answers)
 
   picks = as_picks(rival, candidates)
 
   // Each of the rival's bands is safe, so it's among the candidates.
   prove every i in 0..sizes.size { picks[i]?.band == rival[i] }
-  value_is_earnings(sizes, rival, picks, candidates, lot, answers)
+  score_is_true(sizes, rival, picks, candidates, lot, answers)
 }
 
-proof fn value_is_earnings(
+proof fn score_is_true(
   sizes: [TraySize],
   bands: [Band?],
   picks: [Pick],
@@ -109,7 +121,7 @@ proof fn value_is_earnings(
   require every i in 0..sizes.size { are_true_offers(candidates[i], sizes[i], lot, answers) }
   require every i in 0..sizes.size { picks[i]?.band == bands[i] }
 
-  claim search.total_value(picks) == total_earnings(sizes, bands, lot, answers)
+  claim is_score_of(search.total_score(picks), sizes, bands, lot, answers)
 
   prove every i in 0..sizes.size {
     (picks[i]?.value.value() else 0) == rules.band_earnings(sizes[i], bands[i], lot, answers)
