@@ -16,12 +16,18 @@ pub type LotFruit = Int where it >= 1
 pub data Policy { max_risk: RiskLimit, min_sampled: Size }
 
 pub type Verdict = pack(Band, Estimate) | skip(Reason)
-pub type Reason = no_fruit | too_risky(least: Risk) | others_earn_more
+pub type Reason = no_fruit | too_risky(least: Risk) | others_earn_more | gives_way
 
-pub data SizeAdvice { size: TraySize, verdict: Verdict, sampled: Size, is_uncertain: Bool }
+pub fn Verdict.band(self) -> Band? {
+  if self is :pack(band, _) { band } else { none }
+}
 
-pub fn SizeAdvice.band(self) -> Band? {
-  if @verdict is :pack(band, _) { band } else { none }
+pub data SizeAdvice {
+  size: TraySize,
+  verdict: Verdict,
+  without_minimums: Verdict,  // what the verdict would be with every minimum at 0
+  sampled: Size,
+  is_uncertain: Bool,
 }
 
 pub type Advice {
@@ -37,7 +43,7 @@ pub type Advice {
     }
   }
 
-  claim grader.are_in_order(@sizes.map(advised => advised.band()))
+  claim grader.are_in_order(@sizes.map(advised => advised.verdict.band()))
 
 spec fn is_allowed(size: TraySize, band: Band, estimate: Estimate, max_risk: RiskLimit) -> Bool {
   rules.is_within(estimate, max_risk) and rules.is_permitted(size, band)
@@ -58,7 +64,11 @@ pub fn Advice.bands(self) -> List<Band?> {
     if @sizes[i].verdict is :pack(band, _) { result[i] == band } else { result[i] is none }
   }
 
-  @sizes.map(advised => advised.band())
+  @sizes.map(advised => advised.verdict.band())
+}
+
+spec fn Advice.bands_without_minimums(self) -> [Band?] {
+  @sizes.map(advised => advised.without_minimums.band())
 }
 
 // `sizes` go from the lightest to the heaviest.
@@ -100,6 +110,28 @@ pub fn advise(
     }
   }
 
+  // The verdicts without the minimums keep the rules too, and no boundaries that do earn more.
+  claim every answers: Answers {
+    if python_gives(answers) {
+      keeps_rules(sizes, result.bands_without_minimums(), policy.max_risk, answers)
+    }
+  }
+
+  claim every answers: Answers {
+    every rival: List<Band?> {
+      if python_gives(answers) and keeps_rules(sizes, rival, policy.max_risk, answers) {
+        total_earnings(sizes, rival, lot, answers)
+          <= total_earnings(sizes, result.bands_without_minimums(), lot, answers)
+      }
+    }
+  }
+
+  // A size gives way exactly when it's left out, but would be packed without the minimums.
+  claim every advised in result.sizes {
+    (advised.verdict is :skip(:gives_way))
+      == (advised.verdict is :skip(_) and advised.without_minimums is :pack(_, _))
+  }
+
   // The reason for leaving a size out is the true one.
   claim every answers: Answers {
     every advised in result.sizes {
@@ -131,9 +163,25 @@ pub fn advise(
     least_risks.push(least_risk)
   }
 
-  picks = search.best_plan(candidates)
+  picks = search.best_plan(candidates, :minimums_first)
+  has_minimums = sizes.any(size => size.owed() > 0)
+  free_picks = if has_minimums { search.best_plan(candidates, :value_only) } else { copy picks }
   advised = List.filled_by(sizes.size, i => {
-    with_evidence(sizes[i], verdict_for(picks[i], least_risks[i], policy), sample, policy)
+    gives_way = picks[i] is none and free_picks[i] is not none
+    verdict = if gives_way {
+      Verdict.skip(:gives_way)
+    } else {
+      verdict_for(picks[i], least_risks[i], policy)
+    }
+
+    sampled = sample.count_in(verdict.band() else sizes[i].permitted)
+    SizeAdvice {
+      size: sizes[i],
+      verdict,
+      without_minimums: verdict_for(free_picks[i], least_risks[i], policy),
+      sampled,
+      is_uncertain: sampled < policy.min_sampled,
+    }
   })
 
   advice = Advice { policy, lot, sizes: advised }
@@ -141,11 +189,14 @@ pub fn advise(
     every rival: List<Band?> {
       if python_gives(answers) and keeps_rules(sizes, rival, policy.max_risk, answers) {
         is_no_better(sizes, rival, advice.bands(), lot, answers)
+          and total_earnings(sizes, rival, lot, answers)
+            <= total_earnings(sizes, advice.bands_without_minimums(), lot, answers)
       }
     }
   } by {
     rival_is_a_plan(sizes, rival, candidates, policy.max_risk, lot, answers)
     score_is_true(sizes, advice.bands(), picks, candidates, lot, answers)
+    score_is_true(sizes, advice.bands_without_minimums(), free_picks, candidates, lot, answers)
   }
 
   advice
@@ -230,9 +281,4 @@ fn verdict_for(pick: Pick, least_risk: Risk?, policy: Policy) -> Verdict {
   if pick is some(chosen) { return :pack(chosen.band, chosen.estimate) }
   least = least_risk else return :skip(:no_fruit)
   :skip(if least > policy.max_risk { :too_risky(least) } else { :others_earn_more })
-}
-
-fn with_evidence(size: TraySize, verdict: Verdict, sample: Sample, policy: Policy) -> SizeAdvice {
-  sampled = sample.count_in(if verdict is :pack(band, _) { band } else { size.permitted })
-  SizeAdvice { size, verdict, sampled, is_uncertain: sampled < policy.min_sampled }
 }

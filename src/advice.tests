@@ -1,6 +1,6 @@
 import ./contracts
 import ./packhouse { Job }
-import ./sizes
+import ./sizes { Contract }
 
 const usual = Policy { max_risk: 1, min_sampled: 30 }
 
@@ -133,6 +133,13 @@ test "when both sizes are short, contested fruit goes where it fills more trays"
   expect show_bands(contracted(rows, "a,9000,,\nb,9000,,")) == "90..105 105..130"
 }
 
+test "only a size that the minimums keep out gives way to them" {
+  rows = "a,36,3000,90,115,1\nb,30,3000,105,115,10\nc,30,3100,105,115,5"
+  advised = contracted(rows, "a,9000,,")
+  expect advised[1].verdict == :skip(:gives_way)
+  expect advised[2].verdict == :skip(:others_earn_more)
+}
+
 fn earnings(size: TraySize, estimate: Estimate) -> F64 {
   F64(estimate.share) / F64(size.count) * F64(size.price)
 }
@@ -172,16 +179,21 @@ test "no other safe boundaries earn more" (shapes: [Shape; 3]) {
   expect (earned - most_earnings(Crop.fit(fruit.weights, 1.0), offered, 1)).abs() < 0.01
 }
 
-// What a plan earns, and then what it keeps: the negative of its giveaway. More is better in both.
-fn score(size: TraySize, estimate: Estimate) -> (Int, F64) {
-  trays = F64(estimate.share) / F64(size.count)
-  (estimate.share * size.price.units / size.count, -trays * F64(estimate.surplus_mg))
+// The owed trays that a band fills, what it earns, and the negative of its giveaway. More is better
+// in each. A drawn job's prices are whole cents for a fruit, so the earnings are exact.
+fn score(size: TraySize, estimate: Estimate, lot: Int) -> (i128, i128, F64) {
+  terms = size.contract else Contract {}
+  (fruit, tray) = (i128(estimate.share) * lot, i128(size.count) * 1_000_000_000)
+  extra = if terms.max_trays is some(most) { max(fruit - most * tray, 0) } else { 0 }
+  earned = ((fruit - extra) * size.price.units + extra * terms.extra_price.units) / size.count
+  giveaway = F64(estimate.share) / F64(size.count) * F64(estimate.surplus_mg)
+  (min(fruit / tray, terms.min_trays), earned, -giveaway)
 }
 
 // Works down from the heaviest size. best[floor] is the best score from the readings above `floor`.
-fn best_score(job: Job, offered: [TraySize]) -> (Int, F64) {
+fn best_score(job: Job, offered: [TraySize]) -> (i128, i128, F64) {
   crop = Crop.fit(job.sample.weights, job.scale_error)
-  var best = List.filled(1001, (0, 0.0))
+  var best = List.filled(1001, (i128(0), i128(0), 0.0))
   for size in reverse offered {
     heavier = copy best
     for from in size.permitted.from..size.permitted.below {
@@ -189,8 +201,8 @@ fn best_score(job: Job, offered: [TraySize]) -> (Int, F64) {
         band = Band { from, below }
         estimate = crop.estimate(band, size.count, size.promised_grams) else continue
         if estimate.light_risk() > job.policy.max_risk { continue }
-        (earned, kept) = score(size, estimate)
-        total = (earned + heavier[below].0, kept + heavier[below].1)
+        (filled, earned, kept) = score(size, estimate, job.lot_fruit)
+        total = (filled + heavier[below].0, earned + heavier[below].1, kept + heavier[below].2)
         for floor in 0..=from {
           if total > best[floor] { best[floor] = total }
         }
@@ -201,18 +213,43 @@ fn best_score(job: Job, offered: [TraySize]) -> (Int, F64) {
   best[0]
 }
 
-test "on whole jobs, the advice earns the most, and then gives away the least" (seed: u64) {
-  set_time_limit(120s)
-  job = Job.draw(seed)
-  offered = sizes.parse(job.sizes_csv())
-  scores = advise(job.sample, job.scale_error, offered, job.policy, job.lot_fruit).sizes
-    .map(each => {
-      if each.verdict is :pack(_, estimate) { score(each.size, estimate) } else { (0, 0.0) }
-    })
+fn expect_best_score(job: Job) {
+  offered = job.line()
+  advised = advise(job.sample, job.scale_error, offered, job.policy, job.lot_fruit)
+  scores = advised.sizes.filter_map(each => {
+    if each.verdict is :pack(_, estimate) {
+      some(score(each.size, estimate, job.lot_fruit))
+    } else {
+      none
+    }
+  })
 
-  (most_earned, most_kept) = best_score(job, offered)
-  expect scores.sum(each => each.0) == most_earned
+  (most_filled, most_earned, most_kept) = best_score(job, offered)
+  expect scores.sum(each => each.0) == most_filled
+  expect scores.sum(each => each.1) == most_earned
 
   // Each size's giveaway is rounded down, by under a milligram in a billion fruit.
-  expect (scores.sum(each => each.1) - most_kept).abs() < F64(offered.size)
+  expect (scores.sum(each => each.2) - most_kept).abs() < F64(offered.size)
+}
+
+test "on whole jobs, the advice earns the most, and then gives away the least" (seed: u64) {
+  set_time_limit(120s)
+  expect_best_score(Job.draw(seed))
+}
+
+test "with contracts, the least shortfall comes before both" (seed: u64) {
+  set_time_limit(120s)
+  expect_best_score(Job.draw_with_contracts(seed))
+}
+
+test "the verdicts without the minimums are those of a run with each at 0" (seed: u64) {
+  set_time_limit(120s)
+  job = Job.draw_with_contracts(seed)
+  freed = job.line().map(size => {
+    TraySize { ..size, contract: size.contract.map(terms => Contract { ..terms, min_trays: 0 }) }
+  })
+
+  bound = advise(job.sample, job.scale_error, job.line(), job.policy, job.lot_fruit)
+  free = advise(job.sample, job.scale_error, freed, job.policy, job.lot_fruit)
+  expect bound.sizes.map(each => each.without_minimums) == free.sizes.map(each => each.verdict)
 }

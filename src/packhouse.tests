@@ -1,10 +1,11 @@
 // Made-up jobs for the tests: all that a packhouse gives the command.
 import random
 import ./advice { Policy, RiskLimit }
+import ./contracts
 import ./crop { ScaleError }
 import ./orchard { Orchard }
 import ./sample { Sample }
-import ./sizes { Price, TraySize }
+import ./sizes { Contract, ExtraPrice, Price, TraySize }
 import ./weights { Band, FruitGrams }
 
 pub data Job {
@@ -55,6 +56,37 @@ fn draw_size(edit rng: random.Rng, name: Str) -> TraySize {
   }
 }
 
+// The first size always has a contract, and most of the others do.
+pub fn Job.draw_with_contracts(seed: u64) -> Job {
+  var job = Job.draw(seed), rng = random.new(~seed)
+  for i in 0..job.sizes.size {
+    if i == 0 or rng.below(3) > 0 {
+      job.sizes[i].contract = draw_contract(edit rng, job.sizes[i].count, job.lot_fruit)
+    }
+  }
+
+  job
+}
+
+// Minimums run from none to more than a size could fill. An extra price may tie with a full one.
+fn draw_contract(edit rng: random.Rng, count: Int, lot_fruit: Int) -> Contract {
+  min_trays = (lot_fruit * one_of(edit rng, [0, 0, 1, 10, 30, 100])).ceil_div(100 * count)
+  if rng.below(3) == 0 { return Contract { min_trays } }
+  Contract {
+    min_trays,
+    max_trays: min_trays + lot_fruit * one_of(edit rng, [0, 1, 10]) / (100 * count),
+    extra_price: ExtraPrice.units(count * one_of(edit rng, [0, 0, 7, 20])),
+  }
+}
+
+pub fn Job.has_contracts(self) -> Bool { @sizes.any(size => size.contract is not none) }
+
+// The sizes in their order on the line, as they're read from the job's files.
+pub fn Job.line(self) -> List<TraySize> {
+  listed = sizes.parse(@sizes_csv())
+  if @has_contracts() { contracts.parse(@contracts_csv(), listed) } else { listed }
+}
+
 pub fn Job.sample_csv(self) -> Text {
   "weight_g\n" + @sample.weights.map(grams => "{grams}\n").join("")
 }
@@ -64,6 +96,17 @@ pub fn Job.sizes_csv(self) -> Text {
   for size in @sizes {
     text += "\"{size.name}\",{size.count},{size.promised_grams},"
     text += "{size.permitted.from},{size.permitted.below},{size.price}\n"
+  }
+
+  text
+}
+
+pub fn Job.contracts_csv(self) -> Text {
+  var text = "size,min_trays,max_trays,extra_price\n"
+  for size in @sizes {
+    contract = size.contract else continue
+    text += "\"{size.name}\",{contract.min_trays},"
+    text += if contract.max_trays is some(most) { "{most},{contract.extra_price}\n" } else { ",\n" }
   }
 
   text

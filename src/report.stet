@@ -117,6 +117,7 @@ fn explain(reason: Reason) -> Text {
     :no_fruit => "no fruit is expected in its range"
     :too_risky(least) => "at best, {least}% of its trays would be light"
     :others_earn_more => "it would add no earnings in its place in the order"
+    :gives_way => "it gives way to the contracts"
   }
 }
 

@@ -127,6 +127,7 @@ fn expect_verdicts(report: Str, job: Job, packed: [Packed]) {
       :skip(:no_fruit) => "no fruit is expected in its range"
       :skip(:too_risky(least)) => "at best, {least}% of its trays would be light"
       :skip(:others_earn_more) => "it would add no earnings in its place in the order"
+      :skip(:gives_way) => "it gives way to the contracts"
     }
 
     row: Row = ["size {advised.size.name}", why]

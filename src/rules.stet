@@ -49,7 +49,7 @@ pub spec fn is_true_of(
   match reason {
     :no_fruit => is_least_risk(none, size, answers)
     :too_risky(least) => least > max_risk and is_least_risk(least, size, answers)
-    :others_earn_more => any band: Band { is_safe(size, band, max_risk, answers) }
+    :others_earn_more | :gives_way => any band: Band { is_safe(size, band, max_risk, answers) }
   }
 }
 
