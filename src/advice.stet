@@ -26,9 +26,13 @@ pub data SizeAdvice {
   size: TraySize,
   verdict: Verdict,
   without_minimums: Verdict,  // what the verdict would be with every minimum at 0
+  whole_trays: Int,
+  possible_trays: Int,  // the most whole trays that any safe band would give
   sampled: Size,
   is_uncertain: Bool,
 }
+
+pub fn SizeAdvice.shortfall(self) -> Int { max(@size.owed() - @whole_trays, 0) }
 
 pub type Advice {
   pub readonly policy: Policy,
@@ -66,6 +70,8 @@ pub fn Advice.bands(self) -> List<Band?> {
 
   @sizes.map(advised => advised.verdict.band())
 }
+
+pub fn Advice.shortfall(self) -> Int { @sizes.sum(advised => advised.shortfall()) }
 
 spec fn Advice.bands_without_minimums(self) -> [Band?] {
   @sizes.map(advised => advised.without_minimums.band())
@@ -107,6 +113,24 @@ pub fn advise(
       if python_gives(answers) and keeps_rules(sizes, rival, policy.max_risk, answers) {
         is_no_better(sizes, rival, result.bands(), lot, answers)
       }
+    }
+  }
+
+  // A size's whole trays are its band's, and its possible trays are the most of any safe band.
+  claim every answers: Answers {
+    every advised in result.sizes {
+      if python_gives(answers) {
+        advised.whole_trays == rules.band_trays(advised.size, advised.verdict.band(), lot, answers)
+          and rules.is_most_trays(
+            advised.possible_trays, advised.size, policy.max_risk, lot, answers,
+          )
+      }
+    }
+  }
+
+  claim every answers: Answers {
+    if python_gives(answers) {
+      result.shortfall() == total_shortfall(sizes, result.bands(), lot, answers)
     }
   }
 
@@ -179,6 +203,8 @@ pub fn advise(
       size: sizes[i],
       verdict,
       without_minimums: verdict_for(free_picks[i], least_risks[i], policy),
+      whole_trays: picks[i].map(pick => whole_trays(sizes[i], pick.estimate, lot)) else 0,
+      possible_trays: most_trays(sizes[i], candidates[i], lot),
       sampled,
       is_uncertain: sampled < policy.min_sampled,
     }
@@ -275,6 +301,10 @@ fn whole_trays(size: TraySize, estimate: Estimate, lot: LotFruit) -> Int {
   claim result == rules.whole_trays(size, estimate, lot)
 
   Int(i128(estimate.share) * lot / (whole_crop * size.count))
+}
+
+fn most_trays(size: TraySize, offers: [Candidate], lot: LotFruit) -> Int {
+  offers.map(each => whole_trays(size, each.estimate, lot)).max() else 0
 }
 
 fn verdict_for(pick: Pick, least_risk: Risk?, policy: Policy) -> Verdict {

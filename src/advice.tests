@@ -245,10 +245,7 @@ test "with contracts, the least shortfall comes before both" (seed: u64) {
 test "the verdicts without the minimums are those of a run with each at 0" (seed: u64) {
   set_time_limit(120s)
   job = Job.draw_with_contracts(seed)
-  freed = job.line().map(size => {
-    TraySize { ..size, contract: size.contract.map(terms => Contract { ..terms, min_trays: 0 }) }
-  })
-
+  freed = job.line_without_minimums()
   bound = advise(job.sample, job.scale_error, job.line(), job.policy, job.lot_fruit)
   free = advise(job.sample, job.scale_error, freed, job.policy, job.lot_fruit)
   expect bound.sizes.map(each => each.without_minimums) == free.sizes.map(each => each.verdict)

@@ -87,6 +87,12 @@ pub fn Job.line(self) -> List<TraySize> {
   if @has_contracts() { contracts.parse(@contracts_csv(), listed) } else { listed }
 }
 
+pub fn Job.line_without_minimums(self) -> List<TraySize> {
+  @line().map(size => {
+    TraySize { ..size, contract: size.contract.map(terms => Contract { ..terms, min_trays: 0 }) }
+  })
+}
+
 pub fn Job.sample_csv(self) -> Text {
   "weight_g\n" + @sample.weights.map(grams => "{grams}\n").join("")
 }

@@ -1,6 +1,6 @@
 // Words the advice for the packhouse.
 import unicode
-import ./advice { Advice, LotFruit, Reason, SizeAdvice }
+import ./advice { Advice, LotFruit, Reason, SizeAdvice, Verdict }
 import ./crop { Estimate, whole_crop }
 import ./grader { Setting }
 import ./sizes { Name, TraySize }
@@ -12,7 +12,13 @@ pub fn write(advice: Advice) -> Text {
     result.ends_with(check_weigh(small.map(advised => advised.size.name)))
   }
 
-  sections = [settings(advice), packout(advice), skipped(advice), footnotes(advice)]
+  sections = [
+    settings(advice),
+    packout(advice),
+    contracts(advice),
+    skipped(advice),
+    footnotes(advice),
+  ]
   sections.filter(section => not section.is_empty()).join("\n") + small_pack_warning(advice)
 }
 
@@ -97,8 +103,49 @@ fn packout(advice: Advice) -> Text {
 
   rows.push(total.row("Packed"))
   rows.push(["Rejects", percent(whole_crop - total.share)])
+  "EXPECTED FROM {advice.lot.with_commas()} FRUIT\n{figures_table(rows)}"
+}
+
+// The first row has the headings.
+fn figures_table(rows: [List<Text>]) -> Text {
   alignments = [unicode.Align.left] + List.filled(rows[0].size - 1, unicode.Align.right)
-  "EXPECTED FROM {advice.lot.with_commas()} FRUIT\n{unicode.format_table(rows, alignments)}"
+  unicode.format_table(rows, alignments)
+}
+
+fn contracts(advice: Advice) -> Text {
+  if advice.sizes.all(advised => advised.size.contract is none) { return "" }
+
+  var rows: List<List<Text>> = [["Size", "Min", "Max", "Whole trays", "Short", "Extra", "Possible"]]
+  for advised in advice.sizes {
+    contract = advised.size.contract else continue
+    extra = if contract.max_trays is some(most) { max(advised.whole_trays - most, 0) } else { 0 }
+    cells: List<Text> = [
+      advised.size.name,
+      "{contract.min_trays}",
+      if contract.max_trays is some(most) { "{most}" } else { "-" },
+      "{advised.whole_trays}",
+      "{advised.shortfall()}",
+      "{extra}",
+      "{advised.possible_trays}",
+    ]
+
+    rows.push(cells + mark(advised))
+  }
+
+  cost = cost_of_minimums(advice).to_fixed(2)
+  "CONTRACTS\n{figures_table(rows)}The minimums cost {cost} in value.\n"
+}
+
+fn cost_of_minimums(advice: Advice) -> F64 {
+  free = advice.sizes.sum(each => verdict_value(each.size, each.without_minimums, advice.lot))
+  bound = advice.sizes.sum(each => verdict_value(each.size, each.verdict, advice.lot))
+
+  // The minimums never add earnings, but rounding could make it look so where two plans tie.
+  if free > bound { free - bound } else { 0.0 }
+}
+
+fn verdict_value(size: TraySize, verdict: Verdict, lot: LotFruit) -> F64 {
+  if verdict is :pack(_, estimate) { Yield.of(size, estimate, lot).value } else { 0.0 }
 }
 
 fn skipped(advice: Advice) -> Text {

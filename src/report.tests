@@ -5,7 +5,7 @@ import ./crop { Crop }
 import ./main
 import ./packhouse { Job }
 import ./sample { Sample }
-import ./sizes
+import ./sizes { Contract }
 import ./weights { Band }
 
 type Row = List<Text>
@@ -77,6 +77,12 @@ fn expect_figures(row: Row, share: F64, trays: F64, value: F64, surplus_kg: F64)
   expect shows(row[4], surplus_kg, 1)
 }
 
+fn worth(size: TraySize, trays: F64) -> F64 {
+  terms = size.contract else Contract {}
+  wanted = if terms.max_trays is some(most) { min(trays, F64(most)) } else { trays }
+  (wanted * F64(size.price.units) + (trays - wanted) * F64(terms.extra_price.units)) / 100.0
+}
+
 // Asks Python afresh about the printed boundaries, and works each figure out from its answers.
 fn expect_packout(report: Str, job: Job, packed: [Packed]) {
   rows = section(report, "EXPECTED FROM {job.lot_fruit.with_commas()} FRUIT")
@@ -91,7 +97,7 @@ fn expect_packout(report: Str, job: Job, packed: [Packed]) {
 
     (share, tray_surplus) = (F64(estimate.share) / 1e9, F64(estimate.surplus_mg) / 1000.0)
     trays = share * F64(job.lot_fruit) / F64(size.count)
-    (value, kg) = (trays * F64(size.price.units) / 100.0, trays * tray_surplus / 1000.0)
+    (value, kg) = (worth(size, trays), trays * tray_surplus / 1000.0)
     row = rows[i + 1]
     expect row[0] == size.name and shows(row[5], tray_surplus, 0)
     expect_figures(row, share, trays, value, kg)
@@ -115,7 +121,7 @@ fn expect_packout(report: Str, job: Job, packed: [Packed]) {
 // The printed bands and reasons are the ones that the claims on `advise` are about.
 fn expect_verdicts(report: Str, job: Job, packed: [Packed]) {
   var to_pack = List<Packed>(), left_out = List<Row>()
-  offered = sizes.parse(job.sizes_csv())
+  offered = job.line()
   for advised in advice.advise(
     job.sample, job.scale_error, offered, job.policy, job.lot_fruit,
   ).sizes {
@@ -136,6 +142,59 @@ fn expect_verdicts(report: Str, job: Job, packed: [Packed]) {
 
   expect packed == to_pack
   expect section(report, "NOT RECOMMENDED") == left_out
+}
+
+// Is 0 unless the band is safe.
+fn safe_trays(crop: Crop, job: Job, size: TraySize, band: Band) -> Int {
+  estimate = crop.estimate(band, size.count, size.promised_grams) else return 0
+  if estimate.light_risk() > job.policy.max_risk { return 0 }
+  estimate.share * job.lot_fruit / 1_000_000_000 / size.count
+}
+
+fn possible_trays(crop: Crop, job: Job, size: TraySize) -> Int {
+  var most = 0
+  for from in size.permitted.from..size.permitted.below {
+    for below in from + 1..=size.permitted.below {
+      most = max(most, safe_trays(crop, job, size, Band { from, below }))
+    }
+  }
+
+  most
+}
+
+fn total_worth(job: Job, offered: [TraySize]) -> F64 {
+  advice.advise(job.sample, job.scale_error, offered, job.policy, job.lot_fruit).sizes.sum(each => {
+    :pack(_, estimate) = each.verdict else return 0.0
+    worth(each.size, F64(estimate.share) / 1e9 * F64(job.lot_fruit) / F64(each.size.count))
+  })
+}
+
+// Checks each contract's row and the cost of the minimums, and returns the total shortfall.
+fn read_contracts(report: Str, job: Job, packed: [Packed]) -> Int {
+  rows = section(report, "CONTRACTS")
+  expect rows.is_empty() != job.has_contracts()
+  if rows.is_empty() { return 0 }
+
+  crop = Crop.fit(job.sample.weights, job.scale_error)
+  var all_short = 0
+  var expected: List<Row> = [["Size", "Min", "Max", "Whole trays", "Short", "Extra", "Possible"]]
+  for size in job.line() {
+    terms = size.contract else continue
+    band = packed.first_where(each => each.size == size)?.band
+    whole = if band is some(chosen) { safe_trays(crop, job, size, chosen) } else { 0 }
+    (short, extra) = (max(terms.min_trays - whole, 0), max(whole - (terms.max_trays else whole), 0))
+    most = terms.max_trays.map(trays => "{trays}") else "-"
+    figures = [whole, short, extra, possible_trays(crop, job, size)].map(trays => "{trays}")
+    row: Row = [size.name, "{terms.min_trays}", most]
+    expected.push(row + figures + mark_for(job, band else size.permitted))
+    all_short += short
+  }
+
+  expect rows[..rows.size - 1] == expected
+  cost = total_worth(job, job.line_without_minimums()) - total_worth(job, job.line())
+  shown = rows[rows.size - 1][0].trim_prefix("The minimums cost ").trim_suffix(" in value.")
+  expect shows(shown, cost, 2) and not shown.starts_with("-")
+  all_short
 }
 
 fn expect_footnotes(report: Str, job: Job) {
@@ -165,7 +224,12 @@ fn run_job(job: Job) -> CommandResult {
   scenarios.write_file("sample", job.sample_csv())
   scenarios.write_file("sizes", job.sizes_csv())
   limits = "--max-risk {job.policy.max_risk} --min-sampled {job.policy.min_sampled}"
-  line = "--scale-error {job.scale_error} --fruit {job.lot_fruit}"
+  var line = "--scale-error {job.scale_error} --fruit {job.lot_fruit}"
+  if job.has_contracts() {
+    scenarios.write_file("contracts", job.contracts_csv())
+    line += " --contracts contracts"
+  }
+
   run_command("--sample sample --sizes sizes {line} {limits}")
 }
 
@@ -177,13 +241,23 @@ fn expect_true_report(typed: Job, job: Job) {
     expect_packout(outcome.stdout, job, packed)
     expect_verdicts(outcome.stdout, job, packed)
     expect_footnotes(outcome.stdout, job)
-    expect outcome.exit_code == if packed.is_empty() { 1 } else { 0 }
+    short = read_contracts(outcome.stdout, job, packed)
+    expect outcome.exit_code == if packed.is_empty() { 1 } else if short > 0 { 4 } else { 0 }
+    if outcome.exit_code == 4 {
+      expect outcome.stderr == "kiwisize: trays short of the contracts: {short}\n"
+    }
   })
 }
 
 test "every boundary, name, mark and figure reads back from the report" (seed: u64) with scenarios {
   set_time_limit(120s)
   job = Job.draw(seed)
+  expect_true_report(job, job)
+}
+
+test "with contracts, so do their rows, their cost and the shortfall" (seed: u64) with scenarios {
+  set_time_limit(120s)
+  job = Job.draw_with_contracts(seed)
   expect_true_report(job, job)
 }
 

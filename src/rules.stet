@@ -129,6 +129,22 @@ pub spec fn band_trays(size: TraySize, band: Band?, lot: LotFruit, answers: Answ
   }
 }
 
+// `most` is the most whole trays of the size's safe bands, or 0 if it has none.
+pub spec fn is_most_trays(
+  most: Int,
+  size: TraySize,
+  max_risk: RiskLimit,
+  lot: LotFruit,
+  answers: Answers,
+) -> Bool {
+  (every band: Band {
+    if is_safe(size, band, max_risk, answers) { band_trays(size, band, lot, answers) <= most }
+  })
+    and (most == 0 or any band: Band {
+      is_safe(size, band, max_risk, answers) and band_trays(size, band, lot, answers) == most
+    })
+}
+
 pub spec fn shortfall(size: TraySize, trays: Int) -> Int {
   if size.contract is some(contract) { max(contract.min_trays - trays, 0) } else { 0 }
 }
