@@ -57,3 +57,25 @@ pub const broad = """
   119.2 119.7 120.2 120.8 121.3 121.9 122.4 123.0 123.6 124.2 124.8 125.5 126.1 126.8 127.5 128.3
   129.0 129.9 130.7 131.6 132.6 133.6 134.7 135.9 137.3 138.8 140.5 142.6 145.3 149.1 156.4
   """
+
+// 300 fruit of 110 ± 18 g.
+pub const broad_300 = """
+  57.2 63.6 66.9 69.2 70.9 72.4 73.6 74.7 75.7 76.6 77.4 78.1 78.8 79.5 80.1 80.7 81.2 81.8 82.3
+  82.7 83.2 83.7 84.1 84.5 84.9 85.3 85.7 86.0 86.4 86.8 87.1 87.4 87.8 88.1 88.4 88.7 89.0 89.3
+  89.6 89.9 90.1 90.4 90.7 91.0 91.2 91.5 91.7 92.0 92.2 92.5 92.7 92.9 93.2 93.4 93.6 93.9 94.1
+  94.3 94.5 94.7 95.0 95.2 95.4 95.6 95.8 96.0 96.2 96.4 96.6 96.8 97.0 97.2 97.4 97.6 97.8 98.0
+  98.1 98.3 98.5 98.7 98.9 99.1 99.2 99.4 99.6 99.8 100.0 100.1 100.3 100.5 100.6 100.8 101.0 101.2
+  101.3 101.5 101.7 101.8 102.0 102.2 102.3 102.5 102.7 102.8 103.0 103.1 103.3 103.5 103.6 103.8
+  103.9 104.1 104.3 104.4 104.6 104.7 104.9 105.1 105.2 105.4 105.5 105.7 105.8 106.0 106.1 106.3
+  106.4 106.6 106.7 106.9 107.1 107.2 107.4 107.5 107.7 107.8 108.0 108.1 108.3 108.4 108.6 108.7
+  108.9 109.0 109.2 109.3 109.5 109.6 109.8 109.9 110.1 110.2 110.4 110.5 110.7 110.8 111.0 111.1
+  111.3 111.4 111.6 111.7 111.9 112.0 112.2 112.3 112.5 112.6 112.8 112.9 113.1 113.3 113.4 113.6
+  113.7 113.9 114.0 114.2 114.3 114.5 114.6 114.8 114.9 115.1 115.3 115.4 115.6 115.7 115.9 116.1
+  116.2 116.4 116.5 116.7 116.9 117.0 117.2 117.3 117.5 117.7 117.8 118.0 118.2 118.3 118.5 118.7
+  118.8 119.0 119.2 119.4 119.5 119.7 119.9 120.0 120.2 120.4 120.6 120.8 120.9 121.1 121.3 121.5
+  121.7 121.9 122.0 122.2 122.4 122.6 122.8 123.0 123.2 123.4 123.6 123.8 124.0 124.2 124.4 124.6
+  124.8 125.0 125.3 125.5 125.7 125.9 126.1 126.4 126.6 126.8 127.1 127.3 127.5 127.8 128.0 128.3
+  128.5 128.8 129.0 129.3 129.6 129.9 130.1 130.4 130.7 131.0 131.3 131.6 131.9 132.2 132.6 132.9
+  133.2 133.6 134.0 134.3 134.7 135.1 135.5 135.9 136.3 136.8 137.3 137.7 138.2 138.8 139.3 139.9
+  140.5 141.2 141.9 142.6 143.4 144.3 145.3 146.4 147.6 149.1 150.8 153.1 156.4 162.8
+  """
