@@ -7,11 +7,12 @@ import ./grader
 import ./rules { is_no_better, keeps_rules, total_earnings, total_shortfall }
 import ./sample { Sample }
 import ./search { Candidate, Pick }
-import ./sizes { Money, TraySize }
+import ./sizes { Money, TraySize, Trays }
 import ./weights { Band }
 
 pub type RiskLimit = Percent where 0 < it < 100
 pub type LotFruit = Int where it >= 1
+pub type WholeTrays = Int where it >= 0
 
 pub data Policy { max_risk: RiskLimit, min_sampled: Size }
 
@@ -26,13 +27,13 @@ pub data SizeAdvice {
   size: TraySize,
   verdict: Verdict,
   without_minimums: Verdict,  // what the verdict would be with every minimum at 0
-  whole_trays: Int,
-  possible_trays: Int,  // the most whole trays that any safe band would give
+  whole_trays: WholeTrays,
+  possible_trays: WholeTrays,  // the most whole trays that any safe band would give
   sampled: Size,
   is_uncertain: Bool,
 }
 
-pub fn SizeAdvice.shortfall(self) -> Int { max(@size.owed() - @whole_trays, 0) }
+pub fn SizeAdvice.shortfall(self) -> Trays { max(@size.owed() - @whole_trays, 0) }
 
 pub type Advice {
   pub readonly policy: Policy,
@@ -173,6 +174,12 @@ pub fn advise(
       every each in candidates[i] { was_estimated(sizes[i], each.band, each.estimate) }
     }
 
+    invariant every i in 0..done {
+      every each in candidates[i] {
+        is_allowed(sizes[i], each.band, each.estimate, policy.max_risk)
+      }
+    }
+
     invariant every answers: Answers {
       if python_gives(answers) {
         every i in 0..done {
@@ -188,42 +195,40 @@ pub fn advise(
   }
 
   picks = search.best_plan(candidates, :minimums_first)
-  has_minimums = sizes.any(size => size.owed() > 0)
-  free_picks = if has_minimums { search.best_plan(candidates, :value_only) } else { copy picks }
+  free_picks = search.best_by_value(candidates, picks)
   advised = List.filled_by(sizes.size, i => {
-    gives_way = picks[i] is none and free_picks[i] is not none
-    verdict = if gives_way {
-      Verdict.skip(:gives_way)
-    } else {
-      verdict_for(picks[i], least_risks[i], policy)
-    }
-
-    sampled = sample.count_in(verdict.band() else sizes[i].permitted)
-    SizeAdvice {
-      size: sizes[i],
-      verdict,
-      without_minimums: verdict_for(free_picks[i], least_risks[i], policy),
-      whole_trays: picks[i].map(pick => whole_trays(sizes[i], pick.estimate, lot)) else 0,
-      possible_trays: most_trays(sizes[i], candidates[i], lot),
-      sampled,
-      is_uncertain: sampled < policy.min_sampled,
-    }
+    size_advice(
+      sizes[i],
+      candidates[i],
+      least_risks[i],
+      picks[i],
+      free_picks[i],
+      sample,
+      policy,
+      lot,
+    )
   })
 
   advice = Advice { policy, lot, sizes: advised }
+  spec bands = advice.bands()
+  spec free_bands = advice.bands_without_minimums()
+  prove are_bands_of(bands, picks) and are_bands_of(free_bands, free_picks)
   prove every answers: Answers {
-    every rival: List<Band?> {
-      if python_gives(answers) and keeps_rules(sizes, rival, policy.max_risk, answers) {
-        is_no_better(sizes, rival, advice.bands(), lot, answers)
-          and total_earnings(sizes, rival, lot, answers)
-            <= total_earnings(sizes, advice.bands_without_minimums(), lot, answers)
-      }
+    if python_gives(answers) {
+      are_surveys(candidates, sizes, policy.max_risk, lot, answers)
+    }
+  }
+
+  prove every answers: Answers {
+    if python_gives(answers) {
+      advice.shortfall() == total_shortfall(sizes, bands, lot, answers)
     }
   } by {
-    rival_is_a_plan(sizes, rival, candidates, policy.max_risk, lot, answers)
-    score_is_true(sizes, advice.bands(), picks, candidates, lot, answers)
-    score_is_true(sizes, advice.bands_without_minimums(), free_picks, candidates, lot, answers)
+    shortfalls_add_up(advice, sizes, answers)
   }
+
+  proof none_do_better(sizes, bands, picks, candidates, :minimums_first, policy.max_risk, lot)
+  proof none_do_better(sizes, free_bands, free_picks, candidates, :value_only, policy.max_risk, lot)
 
   advice
 }
@@ -297,13 +302,54 @@ fn value_at(price: Money, size: TraySize, estimate: Estimate, lot: LotFruit) -> 
   Integer.from_i128(fruit_price * estimate.share).mul_int(lot)
 }
 
-fn whole_trays(size: TraySize, estimate: Estimate, lot: LotFruit) -> Int {
+fn whole_trays(size: TraySize, estimate: Estimate, lot: LotFruit) -> WholeTrays {
   claim result == rules.whole_trays(size, estimate, lot)
 
   Int(i128(estimate.share) * lot / (whole_crop * size.count))
 }
 
-fn most_trays(size: TraySize, offers: [Candidate], lot: LotFruit) -> Int {
+// `free_pick` is what the size would be given with every minimum at 0.
+fn size_advice(
+  size: TraySize,
+  offers: [Candidate],
+  least_risk: Risk?,
+  pick: Pick,
+  free_pick: Pick,
+  sample: Sample,
+  policy: Policy,
+  lot: LotFruit,
+) -> SizeAdvice {
+  claim result.size == size
+  claim result.verdict.band() == pick?.band and result.without_minimums.band() == free_pick?.band
+  claim if result.verdict is :pack(band, estimate) {
+    pick is some(chosen) and chosen.band == band and chosen.estimate == estimate
+  }
+
+  claim every answers: Answers {
+    if offers_every_safe_band(offers, size, policy.max_risk, lot, answers)
+        and (every each in offers { is_allowed(size, each.band, each.estimate, policy.max_risk) }) {
+      rules.is_most_trays(result.possible_trays, size, policy.max_risk, lot, answers)
+    }
+  }
+
+  gives_way = pick is none and free_pick is not none
+  verdict = if gives_way { Verdict.skip(:gives_way) } else { verdict_for(pick, least_risk, policy) }
+  sampled = sample.count_in(verdict.band() else size.permitted)
+  SizeAdvice {
+    size,
+    verdict,
+    without_minimums: verdict_for(free_pick, least_risk, policy),
+    whole_trays: if pick is some(chosen) { whole_trays(size, chosen.estimate, lot) } else { 0 },
+    possible_trays: most_trays(size, offers, lot),
+    sampled,
+    is_uncertain: sampled < policy.min_sampled,
+  }
+}
+
+fn most_trays(size: TraySize, offers: [Candidate], lot: LotFruit) -> WholeTrays {
+  claim every each in offers { rules.whole_trays(size, each.estimate, lot) <= result }
+  claim result == 0 or any each in offers { rules.whole_trays(size, each.estimate, lot) == result }
+
   offers.map(each => whole_trays(size, each.estimate, lot)).max() else 0
 }
 

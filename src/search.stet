@@ -54,18 +54,40 @@ pub spec fn Score.is_at_most(self, other: Score, aim: Aim) -> Bool {
   @value <= other.value
 }
 
+pub spec fn is_best(picks: [Pick], candidates: [List<Candidate>], aim: Aim) -> Bool {
+  is_plan(picks, candidates) and every rival: List<Pick> {
+    if is_plan(rival, candidates) { total_score(rival).is_at_most(total_score(picks), aim) }
+  }
+}
+
 // `candidates` has a list for each size, from the lightest size to the heaviest.
 pub fn best_plan(candidates: [List<Candidate>], aim: Aim = :minimums_first) -> List<Pick> {
-  claim is_plan(result, candidates)
-  claim every rival: List<Pick> {
-    if is_plan(rival, candidates) { total_score(rival).is_at_most(total_score(result), aim) }
-  }
+  claim is_best(result, candidates, aim)
 
   // best[grams] is the best plan for the sizes so far that only takes readings below `grams`.
   var best = List.filled(max_grams + 1, Draft {})
   for done in 0..candidates.size { best = with_next_size(best, candidates[..done + 1], aim) }
 
   best[max_grams].picks
+}
+
+// The plan that's worth the most. If nothing that's owed can be filled, `best` is that already.
+pub fn best_by_value(candidates: [List<Candidate>], best: [Pick]) -> List<Pick> {
+  proved require is_best(best, candidates, :minimums_first)
+
+  claim is_best(result, candidates, :value_only)
+
+  if candidates.any(offers => offers.any(each => each.filled > 0)) {
+    return best_plan(candidates, :value_only)
+  }
+
+  prove every rival: List<Pick> {
+    if is_plan(rival, candidates) { total_score(rival).filled == 0 }
+  } by {
+    prove every i in 0..rival.size { (rival[i]?.filled else 0) == 0 }
+  }
+
+  copy best
 }
 
 // A plan for the lightest few sizes, with its totals.

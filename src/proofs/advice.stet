@@ -80,7 +80,8 @@ spec fn is_score_of(
   lot: LotFruit,
   answers: Answers,
 ) -> Bool {
-  score.filled + total_shortfall(sizes, bands, lot, answers) == sizes.sum(size => size.owed())
+  score.filled + total_shortfall(sizes, bands, lot, answers)
+      == range_list(0, sizes.size).sum(i => sizes.get(i)?.owed() else 0)
     and score.value == total_earnings(sizes, bands, lot, answers)
 }
 
@@ -125,5 +126,104 @@ proof fn score_is_true(
 
   prove every i in 0..sizes.size {
     (picks[i]?.value.value() else 0) == rules.band_earnings(sizes[i], bands[i], lot, answers)
+  }
+
+  prove every i in 0..sizes.size {
+    (picks[i]?.filled else 0)
+        + rules.shortfall(sizes[i], rules.band_trays(sizes[i], bands[i], lot, answers))
+      == sizes[i].owed()
+  }
+
+  sums_add_up(
+    picks.map(pick => Int(pick?.filled else 0)),
+    range_list(0, sizes.size).map(i => {
+      if sizes.get(i) is some(size) and bands.get(i) is some(band) {
+        rules.shortfall(size, rules.band_trays(size, band, lot, answers))
+      } else {
+        0
+      }
+    }),
+    range_list(0, sizes.size).map(i => Int(sizes.get(i)?.owed() else 0)),
+  )
+}
+
+proof fn sums_add_up(filled: [Int], short: [Int], owed: [Int]) {
+  require filled.size == owed.size and short.size == owed.size
+  require every i in 0..owed.size { filled[i] + short[i] == owed[i] }
+
+  claim filled.sum() + short.sum() == owed.sum()
+
+  if owed.size > 0 { sums_add_up(filled[1..], short[1..], owed[1..]) }
+}
+
+spec fn are_bands_of(bands: [Band?], picks: [Pick]) -> Bool {
+  bands.size == picks.size and every i in 0..picks.size { picks[i]?.band == bands[i] }
+}
+
+// Each size's candidates are its safe bands, and no others.
+spec fn are_surveys(
+  candidates: [List<Candidate>],
+  sizes: [TraySize],
+  max_risk: RiskLimit,
+  lot: LotFruit,
+  answers: Answers,
+) -> Bool {
+  candidates.size == sizes.size and every i in 0..sizes.size {
+    offers_every_safe_band(candidates[i], sizes[i], max_risk, lot, answers)
+      and every each in candidates[i] { is_allowed(sizes[i], each.band, each.estimate, max_risk) }
+  }
+}
+
+// The best plan for an aim keeps the rules, and does as well as any boundaries that keep them.
+proof fn none_do_better(
+  sizes: [TraySize],
+  bands: [Band?],
+  picks: [Pick],
+  candidates: [List<Candidate>],
+  aim: search.Aim,
+  max_risk: RiskLimit,
+  lot: LotFruit,
+) {
+  require are_bands_of(bands, picks) and search.is_best(picks, candidates, aim)
+
+  claim every answers: Answers {
+    if are_surveys(candidates, sizes, max_risk, lot, answers) {
+      keeps_rules(sizes, bands, max_risk, answers)
+    }
+  }
+
+  claim every answers: Answers {
+    every rival: List<Band?> {
+      if are_surveys(candidates, sizes, max_risk, lot, answers)
+          and keeps_rules(sizes, rival, max_risk, answers) {
+        match aim {
+          :minimums_first => is_no_better(sizes, rival, bands, lot, answers)
+          :value_only =>
+            total_earnings(sizes, rival, lot, answers) <= total_earnings(sizes, bands, lot, answers)
+        }
+      }
+    }
+  } by {
+    rival_is_a_plan(sizes, rival, candidates, max_risk, lot, answers)
+    score_is_true(sizes, bands, picks, candidates, lot, answers)
+    prove search.total_score(as_picks(rival, candidates)).is_at_most(search.total_score(picks), aim)
+  }
+}
+
+proof fn shortfalls_add_up(advice: Advice, sizes: [TraySize], answers: Answers) {
+  require advice.sizes.size == sizes.size
+  require every i in 0..sizes.size {
+    advice.sizes[i].size == sizes[i]
+      and advice.sizes[i].whole_trays
+        == rules.band_trays(sizes[i], advice.sizes[i].verdict.band(), advice.lot, answers)
+  }
+
+  claim advice.shortfall() == total_shortfall(sizes, advice.bands(), advice.lot, answers)
+
+  prove every i in 0..sizes.size {
+    advice.sizes[i].shortfall() == rules.shortfall(
+      sizes[i],
+      rules.band_trays(sizes[i], advice.bands()[i], advice.lot, answers),
+    )
   }
 }
