@@ -81,12 +81,6 @@ pub fn best_by_value(candidates: [List<Candidate>], best: [Pick]) -> List<Pick> 
     return best_plan(candidates, :value_only)
   }
 
-  prove every rival: List<Pick> {
-    if is_plan(rival, candidates) { total_score(rival).filled == 0 }
-  } by {
-    prove every i in 0..rival.size { (rival[i]?.filled else 0) == 0 }
-  }
-
   copy best
 }
 

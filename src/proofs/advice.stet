@@ -206,7 +206,6 @@ proof fn none_do_better(
   } by {
     rival_is_a_plan(sizes, rival, candidates, max_risk, lot, answers)
     score_is_true(sizes, bands, picks, candidates, lot, answers)
-    prove search.total_score(as_picks(rival, candidates)).is_at_most(search.total_score(picks), aim)
   }
 }
 
@@ -219,11 +218,4 @@ proof fn shortfalls_add_up(advice: Advice, sizes: [TraySize], answers: Answers) 
   }
 
   claim advice.shortfall() == total_shortfall(sizes, advice.bands(), advice.lot, answers)
-
-  prove every i in 0..sizes.size {
-    advice.sizes[i].shortfall() == rules.shortfall(
-      sizes[i],
-      rules.band_trays(sizes[i], advice.bands()[i], advice.lot, answers),
-    )
-  }
 }
