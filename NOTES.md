@@ -29,6 +29,9 @@ None.
   boundaries. So one tray that's owed outweighs any earnings, and any gain outweighs any giveaway.
 - A shortfall counts whole trays, which are the expected trays rounded down. A size that's left out has
   none. Earnings count fractions of a tray, at the extra price once they're above the maximum.
+- When plans are compared, a fruit's price is rounded down to a billionth of a cent. What a filled
+  maximum earns above the extra price is exact.
+- Contracts that make every tray worthless, and owe none, can leave no size to recommend (exit 1).
 - The sample is taken to be weighed accurately, and the grader's error to have no bias.
 - No storage loss is allowed for, and the risk has no margin for the luck of the sample.
 - By default, 1% of a size's trays may be light, and a size with under 30 sampled fruit is uncertain.

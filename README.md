@@ -2,7 +2,8 @@
 
 Sets a packing line's weight boundaries so that fixed-count trays rarely come up light, while giving
 away as little fruit as practical. Of all the whole-gram boundaries that keep each size in its range
-and within the permitted risk, it picks those that earn the most at your tray prices.
+and within the permitted risk, it picks those that earn the most at your tray prices. If you
+owe trays to buyers, filling those comes first.
 
 ## Running it
 Building needs Python 3.11 or later and a C compiler. Keep the folder main.foreign beside the program.
@@ -59,6 +60,7 @@ sizes in their order on the line. That changes no boundary, mark or exit code.
 | `--max-risk PERCENT` | How many of each size's trays may be light (1 by default) |
 | `--min-sampled N` | A size with fewer sampled fruit is uncertain (30) |
 | `--fruit N` | How many fruit will be graded (100000) |
+| `--contracts FILE` | CSV with a row for any of the sizes, in any order (see below) |
 
 A size has a name (`size`), the fruit in a tray (`count`), the tray's minimum weight (`promised_g`),
 its permitted scale readings (at least `from_g`, and less than `below_g`) and the tray's `price`.
@@ -68,6 +70,45 @@ Each size gets one band, and the bands keep the order of the weight that the siz
 fruit. So to have a catch-all pack take the fruit above another size, raise its `from_g`.
 
 The exit code is 1 if no size can be recommended, 2 for bad input, and 3 if the report can't be written.
+Otherwise it's 4 if any tray is short of the contracts.
+
+## Packing to contracts
+example/contracts.csv says that you owe 300 trays of size 27, and that size 36 fetches only 4.00 after
+its first 500 trays:
+
+    size,min_trays,max_trays,extra_price
+    27,300,,
+    36,,500,4
+
+You owe `min_trays` (0 if blank) from the lot that `--fruit` gives. Up to `max_trays` (unlimited if
+blank) fetch the size's price, and the rest fetch `extra_price` (0 if blank). The file needs all four
+columns and at least one row, and may give a size only once. Trays are whole numbers from 0 to a
+billion, and a minimum can't be above its maximum. An extra price needs a maximum, and is whole cents
+from 0 to the size's price.
+
+The boundaries then leave the fewest trays short, whatever that costs, and among those earn the most.
+No contract changes the risk limit, a range or the sizes' order. Fruit that could only make worthless
+trays may go to rejects.
+
+With `--contracts example/contracts.csv`, the example's boundaries move, and its report gains this:
+
+```text
+CONTRACTS
+Size  Min  Max  Whole trays  Short  Extra  Possible
+36      0  500          521      0     21       948
+27    300    -          286     14      0       286  uncertain
+The minimums cost 21.45 in value.
+```
+
+After the report, it prints `kiwisize: trays short of the contracts: 14` on standard error, and exits with 4.
+- Whole trays are the expected trays rounded down. Short and Extra count those below the minimum and
+  above the maximum. Value still counts fractions of a tray, at the two prices.
+- Possible is the most whole trays that any safe, permitted band could give that size alone.
+- The cost is how much more Value you'd get with every minimum at 0. A size that would be packed then,
+  but isn't now, is listed as one that "gives way to the contracts".
+
+**The trays are expected, not guaranteed.** They're estimated from the sample, with no margin, so a
+real lot may fall short of a minimum that the report shows as met. To leave a margin, raise the minimum.
 
 ## How far to trust the estimates
 src/crop.py uses `statistics.NormalDist` to estimate each band's risk twice.
@@ -126,20 +167,26 @@ within 15%, and the estimated risk was 1 to 2 times the true one.
 These hold whatever Python answers. So they're about estimated risk, and not about true risk.
 - The grader settings' boundaries are increasing whole grams, and every reading goes to exactly one
   size or to rejects. Each size gets its recommended band, and nothing else.
-- No recommended size is over the limit by either estimate, or has a band outside its permitted range.
-  Those estimates are Python's answer for that band, with that size's count and promised weight, from
-  your sample and scale error. The band's risk is the higher of them.
+- No recommended size is over the limit by either estimate, or has a band outside its permitted range,
+  whatever the contracts say. Those estimates are Python's answer for that band, with that size's count
+  and promised weight, from your sample and scale error. The band's risk is the higher of them.
 - A size is uncertain exactly when too few sampled fruit lie in its band, or in its permitted range
   if it's left out.
 - The advice is worked out from the parsed files and your options, and a run that succeeds prints
-  that advice's report and nothing else.
+  that advice's report and nothing else. No run succeeds if its advice leaves a tray short.
+- Reading the contracts changes neither the sizes' order nor anything else about them.
 - If any size has fewer than 10 fruit to a pack, the report ends with the warning for just those
   sizes, in order. Otherwise the warning is empty. Turning their names into its sentence is only tested.
 
 These also suppose that Python always gives one question the same answer.
-- No other boundaries that keep each size in its range, and within the limit by both estimates, are
-  expected to earn more, with the sizes in the same order. For this, a fruit's price is rounded down to
-  a billionth of a cent, and a band in which Python expects no fruit doesn't count.
+- No other boundaries that keep each size in its range, and within the limit by both estimates, leave
+  fewer trays short, with the sizes in the same order. None that leave as few short are expected to
+  earn more. For this, earnings are rounded down by less than a billionth of a cent for each fruit, and
+  a band in which Python expects no fruit doesn't count.
+- Each size's whole and possible trays, and the total shortfall, are as described above.
+- The boundaries that the minimums' cost is measured against keep the same rules, and no others that
+  do would earn more. A size gives way exactly when those pack it and the advice doesn't. Working out
+  the cost from them is only tested.
 - If a size is left out for having no fruit or no safe band, that's so, and the risk that's given is
   the least of all its bands. Any other size that's left out does have a safe band.
 
@@ -153,7 +200,8 @@ advice and the settings become text. They don't rule out a crash.
 - The estimate as weighed, and when it counts, against a slow model.
 - That ties go to the least giveaway, against a plain model on drawn jobs, and then to the higher
   boundaries, on a few examples.
-- The report's text. On drawn jobs, every boundary, name, mark, figure and reason is read back from it.
+- The report's text. On drawn jobs, every boundary, name, mark, figure and reason is read back from it,
+  with contracts and without. The minimums' cost is checked against fresh advice with each at 0.
 - Reading the files and the options, putting the sizes in an order that their names can't change,
   telling names apart, and the exit codes.
 

@@ -574,3 +574,21 @@ test "a contracts file that can't be used is named" with scenarios {
       == refused("contracts: min_trays: must be 0 to 1000000000, on line 2")
   })
 }
+
+const example_contracts: Str = embed "../example/contracts.csv"
+
+test "the example's contracts give the section in README.md" with scenarios {
+  with_tool(() => {
+    write_file("contracts", example_contracts)
+    outcome = run_command("{files} --scale-error 1.5 --contracts contracts")
+    section = """
+      CONTRACTS
+      Size  Min  Max  Whole trays  Short  Extra  Possible
+      36      0  500          521      0     21       948
+      27    300    -          286     14      0       286  uncertain
+      The minimums cost 21.45 in value.
+      """
+    expect outcome.stdout.contains("\n\n{section}\n\n") and outcome.exit_code == 4
+    expect outcome.stderr == "kiwisize: trays short of the contracts: 14\n"
+  })
+}
