@@ -1,7 +1,10 @@
 # Notes
 
 ## Open questions
-None.
+- The ticket for `--step` asks for the boundaries to be rounded. But the nearest step can put a size over
+  the risk limit or outside its range, or do worse than another (rules 3, 4 and 6). So you're given the
+  best boundaries that are on the step, which may not be the nearest ones, and may pack other sizes. The
+  ticket's cases agree. Is that what you want?
 
 ## Rules that must always hold
 1. My boundaries are whole grams, and each is higher than the one before.
@@ -13,17 +16,21 @@ None.
 6. No other boundaries that keep these rules, and the sizes' order, leave fewer trays short of the
    contracts. None that leave as few short would be expected to earn me more.
 7. Every size with fewer than 10 fruit to a pack is named in the report's warning, and no other size is.
+8. Every boundary that I'm given is a multiple of the step. So are those that rule 6 compares them with.
+9. The expected figures are those of the boundaries that I'm given.
 
 ## Other rules
 - Sizes keep one order on the line: by promised weight for each fruit, or the nearest weight to that
   in the size's range, then by `from_g` and `below_g`. After that, the one that promises less for each
   fruit goes first, then the fuller tray, then the cheaper. A name never moves a boundary.
-- A contract never changes that order.
+- Neither a contract nor the step ever changes that order.
 - Every size keeps its place in that order, even a catch-all pack that would earn more elsewhere.
 - A size is left out if none of its bands is safe, or if it adds no earnings in its place in the order.
   But one that would be packed with every minimum at 0 "gives way to the contracts", and that alone
   doesn't bring on the note about the order.
-- Fruit between two sizes is rejected if the lighter one isn't permitted to take it and it would make
+- If fruit is expected in a size's range, but the step leaves it no band, or only bands with no fruit, it's
+  left out because "the grader's steps leave it no band with fruit". The files aren't refused for that.
+ is rejected if the lighter one isn't permitted to take it and it would make
   the heavier one too risky. Rejects earn nothing, and don't count as surplus.
 - The least total shortfall wins, then the most earnings, then the least giveaway, and then the higher
   boundaries. So one tray that's owed outweighs any earnings, and any gain outweighs any giveaway.
@@ -39,7 +46,8 @@ None.
   the risk in rule 6, under Light and in "at best". README.md says how each is made.
 - A band that's expected to take less than one fruit in a million is never recommended.
 - A risk is rounded up to 0.01% before it's compared or shown. One that equals the limit is permitted.
-- A size that's left out is marked uncertain by the sampled fruit in its whole permitted range.
+- A size that's left out is marked uncertain by the sampled fruit in its whole permitted range,
+  whatever the step is.
 - In a size's name, each run of spaces, line breaks or control characters counts as one space, or as
   none at either end. Other invisible characters are dropped, and an accent is the same however it's
   typed. Names that are then blank or the same are refused. A contract's name is cleaned the same way.
