@@ -44,14 +44,14 @@ pub type Advice {
   // its permitted range.
   claim every advised in @sizes {
     if advised.verdict is :pack(band, estimate) {
-      is_allowed(advised.size, band, estimate, @policy.max_risk)
+      is_allowed(advised.size, band, estimate, @policy)
     }
   }
 
   claim grader.are_in_order(@sizes.map(advised => advised.verdict.band()))
 
-spec fn is_allowed(size: TraySize, band: Band, estimate: Estimate, max_risk: RiskLimit) -> Bool {
-  rules.is_within(estimate, max_risk) and rules.is_permitted(size, band)
+spec fn is_allowed(size: TraySize, band: Band, estimate: Estimate, policy: Policy) -> Bool {
+  rules.is_within(estimate, policy.max_risk) and rules.is_permitted(size, band)
 }
 
 spec fn was_estimated(size: TraySize, band: Band, estimate: Estimate) -> Bool {
@@ -111,7 +111,7 @@ pub fn advise(
   // would be expected to earn more.
   claim every answers: Answers {
     every rival: List<Band?> {
-      if python_gives(answers) and keeps_rules(sizes, rival, policy.max_risk, answers) {
+      if python_gives(answers) and keeps_rules(sizes, rival, policy, answers) {
         is_no_better(sizes, rival, result.bands(), lot, answers)
       }
     }
@@ -122,9 +122,7 @@ pub fn advise(
     every advised in result.sizes {
       if python_gives(answers) {
         advised.whole_trays == rules.band_trays(advised.size, advised.verdict.band(), lot, answers)
-          and rules.is_most_trays(
-            advised.possible_trays, advised.size, policy.max_risk, lot, answers,
-          )
+          and rules.is_most_trays(advised.possible_trays, advised.size, policy, lot, answers)
       }
     }
   }
@@ -138,13 +136,13 @@ pub fn advise(
   // The verdicts without the minimums keep the rules too, and no boundaries that do earn more.
   claim every answers: Answers {
     if python_gives(answers) {
-      keeps_rules(sizes, result.bands_without_minimums(), policy.max_risk, answers)
+      keeps_rules(sizes, result.bands_without_minimums(), policy, answers)
     }
   }
 
   claim every answers: Answers {
     every rival: List<Band?> {
-      if python_gives(answers) and keeps_rules(sizes, rival, policy.max_risk, answers) {
+      if python_gives(answers) and keeps_rules(sizes, rival, policy, answers) {
         total_earnings(sizes, rival, lot, answers)
           <= total_earnings(sizes, result.bands_without_minimums(), lot, answers)
       }
@@ -161,7 +159,7 @@ pub fn advise(
   claim every answers: Answers {
     every advised in result.sizes {
       if python_gives(answers) and advised.verdict is :skip(reason) {
-        rules.is_true_of(reason, advised.size, policy.max_risk, answers)
+        rules.is_true_of(reason, advised.size, policy, answers)
       }
     }
   }
@@ -175,21 +173,19 @@ pub fn advise(
     }
 
     invariant every i in 0..done {
-      every each in candidates[i] {
-        is_allowed(sizes[i], each.band, each.estimate, policy.max_risk)
-      }
+      every each in candidates[i] { is_allowed(sizes[i], each.band, each.estimate, policy) }
     }
 
     invariant every answers: Answers {
       if python_gives(answers) {
         every i in 0..done {
-          offers_every_safe_band(candidates[i], sizes[i], policy.max_risk, lot, answers)
+          offers_every_safe_band(candidates[i], sizes[i], policy, lot, answers)
             and rules.is_least_risk(least_risks[i], sizes[i], answers)
         }
       }
     }
 
-    (safe, least_risk) = survey(crop, size, policy.max_risk, lot)
+    (safe, least_risk) = survey(crop, size, policy, lot)
     candidates.push(safe)
     least_risks.push(least_risk)
   }
@@ -214,9 +210,7 @@ pub fn advise(
   spec free_bands = advice.bands_without_minimums()
   prove are_bands_of(bands, picks) and are_bands_of(free_bands, free_picks)
   prove every answers: Answers {
-    if python_gives(answers) {
-      are_surveys(candidates, sizes, policy.max_risk, lot, answers)
-    }
+    if python_gives(answers) { are_surveys(candidates, sizes, policy, lot, answers) }
   }
 
   prove every answers: Answers {
@@ -227,25 +221,20 @@ pub fn advise(
     shortfalls_add_up(advice, sizes, answers)
   }
 
-  proof none_do_better(sizes, bands, picks, candidates, :minimums_first, policy.max_risk, lot)
-  proof none_do_better(sizes, free_bands, free_picks, candidates, :value_only, policy.max_risk, lot)
+  proof none_do_better(sizes, bands, picks, candidates, :minimums_first, policy, lot)
+  proof none_do_better(sizes, free_bands, free_picks, candidates, :value_only, policy, lot)
 
   advice
 }
 
 // Estimates every band that the size permits. Returns those that are safe enough, and the least
 // risk of any, which is none if no band has fruit.
-fn survey(
-  crop: Crop,
-  size: TraySize,
-  max_risk: RiskLimit,
-  lot: LotFruit,
-) -> (List<Candidate>, Risk?) {
-  claim every each in result.0 { is_allowed(size, each.band, each.estimate, max_risk) }
+fn survey(crop: Crop, size: TraySize, policy: Policy, lot: LotFruit) -> (List<Candidate>, Risk?) {
+  claim every each in result.0 { is_allowed(size, each.band, each.estimate, policy) }
   claim every each in result.0 { was_estimated(size, each.band, each.estimate) }
   claim every answers: Answers {
     if python_gives(answers) {
-      offers_every_safe_band(result.0, size, max_risk, lot, answers)
+      offers_every_safe_band(result.0, size, policy, lot, answers)
         and rules.is_least_risk(result.1, size, answers)
     }
   }
@@ -255,7 +244,7 @@ fn survey(
     for below in from + 1..size.permitted.below + 1 {
       invariant every answers: Answers {
         if python_gives(answers) {
-          offers_bands_before(from, below, safe, size, max_risk, lot, answers)
+          offers_bands_before(from, below, safe, size, policy, lot, answers)
             and is_least_before(from, below, least_risk, size, answers)
         }
       }
@@ -263,7 +252,9 @@ fn survey(
       band = Band { from, below }
       estimate = crop.estimate(band, size.count, size.promised_grams) else continue
       least_risk = min(least_risk else 100, estimate.light_risk())
-      if estimate.light_risk() <= max_risk { safe.push(candidate(size, band, estimate, lot)) }
+      if estimate.light_risk() <= policy.max_risk {
+        safe.push(candidate(size, band, estimate, lot))
+      }
     }
   }
 
@@ -326,9 +317,9 @@ fn size_advice(
   }
 
   claim every answers: Answers {
-    if offers_every_safe_band(offers, size, policy.max_risk, lot, answers)
-        and (every each in offers { is_allowed(size, each.band, each.estimate, policy.max_risk) }) {
-      rules.is_most_trays(result.possible_trays, size, policy.max_risk, lot, answers)
+    if offers_every_safe_band(offers, size, policy, lot, answers)
+        and (every each in offers { is_allowed(size, each.band, each.estimate, policy) }) {
+      rules.is_most_trays(result.possible_trays, size, policy, lot, answers)
     }
   }
 

@@ -1,5 +1,5 @@
 // What the packhouse's rules mean, for the claims in advice.stet. None of this is ever run.
-import ./advice { LotFruit, Reason, RiskLimit }
+import ./advice { LotFruit, Policy, Reason, RiskLimit }
 import ./crop { Answers, Estimate, Risk }
 import ./grader
 import ./sizes { TraySize }
@@ -19,10 +19,10 @@ pub spec fn is_within(estimate: Estimate, max_risk: RiskLimit) -> Bool {
     and if estimate.as_weighed_risk is some(risk) { risk <= max_risk }
 }
 
-pub spec fn is_safe(size: TraySize, band: Band, max_risk: RiskLimit, answers: Answers) -> Bool {
+pub spec fn is_safe(size: TraySize, band: Band, policy: Policy, answers: Answers) -> Bool {
   is_permitted(size, band)
     and estimate_for(size, band, answers) is some(estimate)
-    and is_within(estimate, max_risk)
+    and is_within(estimate, policy.max_risk)
 }
 
 // `least` is the least risk of the size's permitted bands, or none if none of them has fruit.
@@ -40,16 +40,11 @@ pub spec fn has_band_with(risk: Risk, size: TraySize, answers: Answers) -> Bool 
   }
 }
 
-pub spec fn is_true_of(
-  reason: Reason,
-  size: TraySize,
-  max_risk: RiskLimit,
-  answers: Answers,
-) -> Bool {
+pub spec fn is_true_of(reason: Reason, size: TraySize, policy: Policy, answers: Answers) -> Bool {
   match reason {
     :no_fruit => is_least_risk(none, size, answers)
-    :too_risky(least) => least > max_risk and is_least_risk(least, size, answers)
-    :others_earn_more | :gives_way => any band: Band { is_safe(size, band, max_risk, answers) }
+    :too_risky(least) => least > policy.max_risk and is_least_risk(least, size, answers)
+    :others_earn_more | :gives_way => any band: Band { is_safe(size, band, policy, answers) }
   }
 }
 
@@ -57,11 +52,11 @@ pub spec fn is_true_of(
 pub spec fn keeps_rules(
   sizes: [TraySize],
   bands: [Band?],
-  max_risk: RiskLimit,
+  policy: Policy,
   answers: Answers,
 ) -> Bool {
   bands.size == sizes.size and grader.are_in_order(bands) and every i in 0..sizes.size {
-    if bands[i] is some(band) { is_safe(sizes[i], band, max_risk, answers) }
+    if bands[i] is some(band) { is_safe(sizes[i], band, policy, answers) }
   }
 }
 
@@ -133,15 +128,15 @@ pub spec fn band_trays(size: TraySize, band: Band?, lot: LotFruit, answers: Answ
 pub spec fn is_most_trays(
   most: Int,
   size: TraySize,
-  max_risk: RiskLimit,
+  policy: Policy,
   lot: LotFruit,
   answers: Answers,
 ) -> Bool {
   (every band: Band {
-    if is_safe(size, band, max_risk, answers) { band_trays(size, band, lot, answers) <= most }
+    if is_safe(size, band, policy, answers) { band_trays(size, band, lot, answers) <= most }
   })
     and (most == 0 or any band: Band {
-      is_safe(size, band, max_risk, answers) and band_trays(size, band, lot, answers) == most
+      is_safe(size, band, policy, answers) and band_trays(size, band, lot, answers) == most
     })
 }
 

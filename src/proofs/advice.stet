@@ -42,12 +42,12 @@ spec fn offers_bands_before(
   below: Int,
   offers: [Candidate],
   size: TraySize,
-  max_risk: RiskLimit,
+  policy: Policy,
   lot: LotFruit,
   answers: Answers,
 ) -> Bool {
   are_true_offers(offers, size, lot, answers) and every band: Band {
-    if comes_before(band, from, below) and rules.is_safe(size, band, max_risk, answers) {
+    if comes_before(band, from, below) and rules.is_safe(size, band, policy, answers) {
       any each in offers { each.band == band }
     }
   }
@@ -56,11 +56,11 @@ spec fn offers_bands_before(
 spec fn offers_every_safe_band(
   offers: [Candidate],
   size: TraySize,
-  max_risk: RiskLimit,
+  policy: Policy,
   lot: LotFruit,
   answers: Answers,
 ) -> Bool {
-  offers_bands_before(size.permitted.below, 0, offers, size, max_risk, lot, answers)
+  offers_bands_before(size.permitted.below, 0, offers, size, policy, lot, answers)
 }
 
 spec fn as_picks(bands: [Band?], candidates: [List<Candidate>]) -> [Pick] {
@@ -90,13 +90,13 @@ proof fn rival_is_a_plan(
   sizes: [TraySize],
   rival: [Band?],
   candidates: [List<Candidate>],
-  max_risk: RiskLimit,
+  policy: Policy,
   lot: LotFruit,
   answers: Answers,
 ) {
-  require candidates.size == sizes.size and keeps_rules(sizes, rival, max_risk, answers)
+  require candidates.size == sizes.size and keeps_rules(sizes, rival, policy, answers)
   require every i in 0..sizes.size {
-    offers_every_safe_band(candidates[i], sizes[i], max_risk, lot, answers)
+    offers_every_safe_band(candidates[i], sizes[i], policy, lot, answers)
   }
 
   claim search.is_plan(as_picks(rival, candidates), candidates)
@@ -164,13 +164,13 @@ spec fn are_bands_of(bands: [Band?], picks: [Pick]) -> Bool {
 spec fn are_surveys(
   candidates: [List<Candidate>],
   sizes: [TraySize],
-  max_risk: RiskLimit,
+  policy: Policy,
   lot: LotFruit,
   answers: Answers,
 ) -> Bool {
   candidates.size == sizes.size and every i in 0..sizes.size {
-    offers_every_safe_band(candidates[i], sizes[i], max_risk, lot, answers)
-      and every each in candidates[i] { is_allowed(sizes[i], each.band, each.estimate, max_risk) }
+    offers_every_safe_band(candidates[i], sizes[i], policy, lot, answers)
+      and every each in candidates[i] { is_allowed(sizes[i], each.band, each.estimate, policy) }
   }
 }
 
@@ -181,21 +181,21 @@ proof fn none_do_better(
   picks: [Pick],
   candidates: [List<Candidate>],
   aim: search.Aim,
-  max_risk: RiskLimit,
+  policy: Policy,
   lot: LotFruit,
 ) {
   require are_bands_of(bands, picks) and search.is_best(picks, candidates, aim)
 
   claim every answers: Answers {
-    if are_surveys(candidates, sizes, max_risk, lot, answers) {
-      keeps_rules(sizes, bands, max_risk, answers)
+    if are_surveys(candidates, sizes, policy, lot, answers) {
+      keeps_rules(sizes, bands, policy, answers)
     }
   }
 
   claim every answers: Answers {
     every rival: List<Band?> {
-      if are_surveys(candidates, sizes, max_risk, lot, answers)
-          and keeps_rules(sizes, rival, max_risk, answers) {
+      if are_surveys(candidates, sizes, policy, lot, answers)
+          and keeps_rules(sizes, rival, policy, answers) {
         match aim {
           :minimums_first => is_no_better(sizes, rival, bands, lot, answers)
           :value_only =>
@@ -204,7 +204,7 @@ proof fn none_do_better(
       }
     }
   } by {
-    rival_is_a_plan(sizes, rival, candidates, max_risk, lot, answers)
+    rival_is_a_plan(sizes, rival, candidates, policy, lot, answers)
     score_is_true(sizes, bands, picks, candidates, lot, answers)
   }
 }
