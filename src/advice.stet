@@ -8,13 +8,13 @@ import ./rules { is_no_better, keeps_rules, total_earnings, total_shortfall }
 import ./sample { Sample }
 import ./search { Candidate, Pick }
 import ./sizes { Money, TraySize, Trays }
-import ./weights { Band }
+import ./weights { Band, Step }
 
 pub type RiskLimit = Percent where 0 < it < 100
 pub type LotFruit = Int where it >= 1
 pub type WholeTrays = Int where it >= 0
 
-pub data Policy { max_risk: RiskLimit, min_sampled: Size }
+pub data Policy { max_risk: RiskLimit, min_sampled: Size, step: Step = 1 }
 
 pub type Verdict = pack(Band, Estimate) | skip(Reason)
 pub type Reason = no_fruit | too_risky(least: Risk) | others_earn_more | gives_way
@@ -40,8 +40,8 @@ pub type Advice {
   pub readonly lot: LotFruit,
   pub readonly sizes: List<SizeAdvice>,
 }
-  // No recommended size exceeds the permitted risk by either estimate, or takes readings outside
-  // its permitted range.
+  // No recommended size exceeds the permitted risk by either estimate, takes readings outside its
+  // permitted range, or has a boundary that isn't a multiple of the step.
   claim every advised in @sizes {
     if advised.verdict is :pack(band, estimate) {
       is_allowed(advised.size, band, estimate, @policy)
@@ -51,7 +51,7 @@ pub type Advice {
   claim grader.are_in_order(@sizes.map(advised => advised.verdict.band()))
 
 spec fn is_allowed(size: TraySize, band: Band, estimate: Estimate, policy: Policy) -> Bool {
-  rules.is_within(estimate, policy.max_risk) and rules.is_permitted(size, band)
+  rules.is_within(estimate, policy.max_risk) and rules.is_settable(size, band, policy.step)
 }
 
 spec fn was_estimated(size: TraySize, band: Band, estimate: Estimate) -> Bool {
@@ -180,7 +180,7 @@ pub fn advise(
       if python_gives(answers) {
         every i in 0..done {
           offers_every_safe_band(candidates[i], sizes[i], policy, lot, answers)
-            and rules.is_least_risk(least_risks[i], sizes[i], answers)
+            and rules.is_least_risk(least_risks[i], sizes[i], policy.step, answers)
         }
       }
     }
@@ -227,15 +227,15 @@ pub fn advise(
   advice
 }
 
-// Estimates every band that the size permits. Returns those that are safe enough, and the least
-// risk of any, which is none if no band has fruit.
+// Estimates every band that the size permits and the grader can be set to. Returns those that are
+// safe enough, and the least risk of any, which is none if no band has fruit.
 fn survey(crop: Crop, size: TraySize, policy: Policy, lot: LotFruit) -> (List<Candidate>, Risk?) {
   claim every each in result.0 { is_allowed(size, each.band, each.estimate, policy) }
   claim every each in result.0 { was_estimated(size, each.band, each.estimate) }
   claim every answers: Answers {
     if python_gives(answers) {
       offers_every_safe_band(result.0, size, policy, lot, answers)
-        and rules.is_least_risk(result.1, size, answers)
+        and rules.is_least_risk(result.1, size, policy.step, answers)
     }
   }
 
@@ -245,11 +245,14 @@ fn survey(crop: Crop, size: TraySize, policy: Policy, lot: LotFruit) -> (List<Ca
       invariant every answers: Answers {
         if python_gives(answers) {
           offers_bands_before(from, below, safe, size, policy, lot, answers)
-            and is_least_before(from, below, least_risk, size, answers)
+            and is_least_before(from, below, least_risk, size, policy.step, answers)
         }
       }
 
+      // Rounding a band after it's chosen could take it over the risk limit, or out of its range.
       band = Band { from, below }
+      if not band.is_on(policy.step) { continue }
+
       estimate = crop.estimate(band, size.count, size.promised_grams) else continue
       least_risk = min(least_risk else 100, estimate.light_risk())
       if estimate.light_risk() <= policy.max_risk {

@@ -79,6 +79,22 @@ test "a size that's left out is uncertain by the fruit in its permitted range" {
   expect found.verdict is :skip(_) and found.sampled == 45 and found.is_uncertain == expected
 }
 
+// With no step, the first band is 94..110 and the second is 91..109.
+test "a boundary doesn't go to the nearest step if that's too risky, or out of range" {
+  expect bands("a,36,3600,80,110,10", Policy { ..usual, step: 10 }) == "100..110"
+  expect bands("a,36,3000,91,109,10", Policy { ..usual, step: 5 }) == "95..105"
+}
+
+// With no step, they meet at 101 g.
+test "where two sizes have no step in common, the fruit between them is rejected" {
+  expect bands("a,36,3000,90,104,10\nb,30,3000,101,130,10", Policy { ..usual, step: 5 })
+    == "90..100 105..130"
+}
+
+test "the widest step still has bands, though none starts at 0" {
+  expect bands("a,36,3000,1,299,10", Policy { ..usual, step: 100 }) == "100..200"
+}
+
 // By default, the lot has about 1,000 fruit in each gram.
 fn contracted(rows: Str, terms: Str, lot: LotFruit = 76_000) -> List<SizeAdvice> {
   offered = contracts.parse("size,min_trays,max_trays,extra_price\n{terms}", read_sizes(rows))
@@ -198,6 +214,7 @@ fn best_score(job: Job, offered: [TraySize]) -> (i128, i128, F64) {
     heavier = copy best
     for from in size.permitted.from..size.permitted.below {
       for below in from + 1..=size.permitted.below {
+        if from % job.policy.step != 0 or below % job.policy.step != 0 { continue }
         band = Band { from, below }
         estimate = crop.estimate(band, size.count, size.promised_grams) else continue
         if estimate.light_risk() > job.policy.max_risk { continue }
@@ -240,6 +257,11 @@ test "on whole jobs, the advice earns the most, and then gives away the least" (
 test "with contracts, the least shortfall comes before both" (seed: u64) {
   set_time_limit(120s)
   expect_best_score(Job.draw_with_contracts(seed))
+}
+
+test "with a step, no other boundaries that are on it do better" (seed: u64) {
+  set_time_limit(120s)
+  expect_best_score(Job.draw_with_step(seed))
 }
 
 test "the verdicts without the minimums are those of a run with each at 0" (seed: u64) {

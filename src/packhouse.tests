@@ -6,7 +6,7 @@ import ./crop { ScaleError }
 import ./orchard { Orchard }
 import ./sample { Sample }
 import ./sizes { Contract, ExtraPrice, Price, TraySize }
-import ./weights { Band, FruitGrams }
+import ./weights { Band, FruitGrams, Step }
 
 pub data Job {
   sample: Sample,
@@ -77,6 +77,14 @@ fn draw_contract(edit rng: random.Rng, count: Int, lot_fruit: Int) -> Contract {
     max_trays: min_trays + lot_fruit * one_of(edit rng, [0, 1, 10]) / (100 * count),
     extra_price: ExtraPrice.units(count * one_of(edit rng, [0, 0, 7, 20])),
   }
+}
+
+// Half of these jobs have contracts. The wider steps leave many sizes with no band.
+pub fn Job.draw_with_step(seed: u64) -> Job {
+  var rng = random.new(seed +% 1)
+  var job = if rng.below(2) == 0 { Job.draw(seed) } else { Job.draw_with_contracts(seed) }
+  job.policy.step = one_of(edit rng, [Step(2), 2, 3, 5, 5, 7, 10, 100])
+  job
 }
 
 pub fn Job.has_contracts(self) -> Bool { @sizes.any(size => size.contract is not none) }

@@ -3,10 +3,14 @@ import ./advice { LotFruit, Policy, Reason, RiskLimit }
 import ./crop { Answers, Estimate, Risk }
 import ./grader
 import ./sizes { TraySize }
-import ./weights { Band }
+import ./weights { Band, Step }
 
-pub spec fn is_permitted(size: TraySize, band: Band) -> Bool {
-  size.permitted.from <= band.from and band.below <= size.permitted.below
+// The band is in the size's permitted range, and the grader can be set to it.
+pub spec fn is_settable(size: TraySize, band: Band, step: Step) -> Bool {
+  size.permitted.from <= band.from
+    and band.below <= size.permitted.below
+    and band.from % step == 0
+    and band.below % step == 0
 }
 
 pub spec fn estimate_for(size: TraySize, band: Band, answers: Answers) -> Estimate? {
@@ -20,30 +24,31 @@ pub spec fn is_within(estimate: Estimate, max_risk: RiskLimit) -> Bool {
 }
 
 pub spec fn is_safe(size: TraySize, band: Band, policy: Policy, answers: Answers) -> Bool {
-  is_permitted(size, band)
+  is_settable(size, band, policy.step)
     and estimate_for(size, band, answers) is some(estimate)
     and is_within(estimate, policy.max_risk)
 }
 
-// `least` is the least risk of the size's permitted bands, or none if none of them has fruit.
-pub spec fn is_least_risk(least: Risk?, size: TraySize, answers: Answers) -> Bool {
+// `least` is the least risk of the size's settable bands, or none if none of them has fruit.
+pub spec fn is_least_risk(least: Risk?, size: TraySize, step: Step, answers: Answers) -> Bool {
   (every band: Band {
-    if is_permitted(size, band) and estimate_for(size, band, answers) is some(estimate) {
+    if is_settable(size, band, step) and estimate_for(size, band, answers) is some(estimate) {
       least is some(risk) and risk <= estimate.light_risk()
     }
-  }) and if least is some(risk) { has_band_with(risk, size, answers) }
+  }) and if least is some(risk) { has_band_with(risk, size, step, answers) }
 }
 
-pub spec fn has_band_with(risk: Risk, size: TraySize, answers: Answers) -> Bool {
+pub spec fn has_band_with(risk: Risk, size: TraySize, step: Step, answers: Answers) -> Bool {
   any band: Band {
-    is_permitted(size, band) and estimate_for(size, band, answers)?.light_risk() == risk
+    is_settable(size, band, step) and estimate_for(size, band, answers)?.light_risk() == risk
   }
 }
 
 pub spec fn is_true_of(reason: Reason, size: TraySize, policy: Policy, answers: Answers) -> Bool {
   match reason {
-    :no_fruit => is_least_risk(none, size, answers)
-    :too_risky(least) => least > policy.max_risk and is_least_risk(least, size, answers)
+    :no_fruit => is_least_risk(none, size, policy.step, answers)
+    :too_risky(least) =>
+      least > policy.max_risk and is_least_risk(least, size, policy.step, answers)
     :others_earn_more | :gives_way => any band: Band { is_safe(size, band, policy, answers) }
   }
 }

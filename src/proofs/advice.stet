@@ -26,15 +26,16 @@ spec fn is_least_before(
   below: Int,
   least: Risk?,
   size: TraySize,
+  step: Step,
   answers: Answers,
 ) -> Bool {
   (every band: Band {
-    if comes_before(band, from, below) and rules.is_permitted(size, band) {
+    if comes_before(band, from, below) and rules.is_settable(size, band, step) {
       if rules.estimate_for(size, band, answers) is some(estimate) {
         least is some(risk) and risk <= estimate.light_risk()
       }
     }
-  }) and if least is some(risk) { rules.has_band_with(risk, size, answers) }
+  }) and if least is some(risk) { rules.has_band_with(risk, size, step, answers) }
 }
 
 spec fn offers_bands_before(
