@@ -17,7 +17,13 @@ pub type WholeTrays = Int where it >= 0
 pub data Policy { max_risk: RiskLimit, min_sampled: Size, step: Step = 1 }
 
 pub type Verdict = pack(Band, Estimate) | skip(Reason)
-pub type Reason = no_fruit | too_risky(least: Risk) | others_earn_more | gives_way
+
+pub type Reason =
+  | no_fruit
+  | no_fruit_on_step
+  | too_risky(least: Risk)
+  | others_earn_more
+  | gives_way
 
 pub fn Verdict.band(self) -> Band? {
   if self is :pack(band, _) { band } else { none }
@@ -165,9 +171,9 @@ pub fn advise(
   }
 
   crop = Crop.fit(sample.weights, scale_error)
-  var candidates = List<List<Candidate>>(), least_risks = List<Risk?>()
+  var candidates = List<List<Candidate>>(), reasons = List<Reason>()
   for done, size in sizes {
-    invariant candidates.size == done and least_risks.size == done
+    invariant candidates.size == done and reasons.size == done and not reasons.has(:gives_way)
     invariant every i in 0..done {
       every each in candidates[i] { was_estimated(sizes[i], each.band, each.estimate) }
     }
@@ -180,29 +186,20 @@ pub fn advise(
       if python_gives(answers) {
         every i in 0..done {
           offers_every_safe_band(candidates[i], sizes[i], policy, lot, answers)
-            and rules.is_least_risk(least_risks[i], sizes[i], policy.step, answers)
+            and rules.is_true_of(reasons[i], sizes[i], policy, answers)
         }
       }
     }
 
     (safe, least_risk) = survey(crop, size, policy, lot)
     candidates.push(safe)
-    least_risks.push(least_risk)
+    reasons.push(reason_if_left_out(crop, size, least_risk, policy))
   }
 
   picks = search.best_plan(candidates, :minimums_first)
   free_picks = search.best_by_value(candidates, picks)
   advised = List.filled_by(sizes.size, i => {
-    size_advice(
-      sizes[i],
-      candidates[i],
-      least_risks[i],
-      picks[i],
-      free_picks[i],
-      sample,
-      policy,
-      lot,
-    )
+    size_advice(sizes[i], candidates[i], reasons[i], picks[i], free_picks[i], sample, policy, lot)
   })
 
   advice = Advice { policy, lot, sizes: advised }
@@ -264,6 +261,16 @@ fn survey(crop: Crop, size: TraySize, policy: Policy, lot: LotFruit) -> (List<Ca
   (safe, least_risk)
 }
 
+fn reason_if_left_out(crop: Crop, size: TraySize, least_risk: Risk?, policy: Policy) -> Reason {
+  if least_risk is some(least) {
+    return if least > policy.max_risk { :too_risky(least) } else { :others_earn_more }
+  }
+
+  // No band on the step has fruit, but those may cover only part of the range, or none of it.
+  whole_range = crop.estimate(size.permitted, size.count, size.promised_grams)
+  if whole_range is none { :no_fruit } else { :no_fruit_on_step }
+}
+
 fn candidate(size: TraySize, band: Band, estimate: Estimate, lot: LotFruit) -> Candidate {
   giveaway = i128(estimate.surplus_mg) * estimate.share / size.count
   filled = min(whole_trays(size, estimate, lot), size.owed())
@@ -306,7 +313,7 @@ fn whole_trays(size: TraySize, estimate: Estimate, lot: LotFruit) -> WholeTrays 
 fn size_advice(
   size: TraySize,
   offers: [Candidate],
-  least_risk: Risk?,
+  reason: Reason,
   pick: Pick,
   free_pick: Pick,
   sample: Sample,
@@ -327,12 +334,12 @@ fn size_advice(
   }
 
   gives_way = pick is none and free_pick is not none
-  verdict = if gives_way { Verdict.skip(:gives_way) } else { verdict_for(pick, least_risk, policy) }
+  verdict = if gives_way { Verdict.skip(:gives_way) } else { verdict_for(pick, reason) }
   sampled = sample.count_in(verdict.band() else size.permitted)
   SizeAdvice {
     size,
     verdict,
-    without_minimums: verdict_for(free_pick, least_risk, policy),
+    without_minimums: verdict_for(free_pick, reason),
     whole_trays: if pick is some(chosen) { whole_trays(size, chosen.estimate, lot) } else { 0 },
     possible_trays: most_trays(size, offers, lot),
     sampled,
@@ -347,8 +354,6 @@ fn most_trays(size: TraySize, offers: [Candidate], lot: LotFruit) -> WholeTrays 
   offers.map(each => whole_trays(size, each.estimate, lot)).max() else 0
 }
 
-fn verdict_for(pick: Pick, least_risk: Risk?, policy: Policy) -> Verdict {
-  if pick is some(chosen) { return :pack(chosen.band, chosen.estimate) }
-  least = least_risk else return :skip(:no_fruit)
-  :skip(if least > policy.max_risk { :too_risky(least) } else { :others_earn_more })
+fn verdict_for(pick: Pick, reason: Reason) -> Verdict {
+  if pick is some(chosen) { :pack(chosen.band, chosen.estimate) } else { :skip(reason) }
 }

@@ -95,6 +95,20 @@ test "the widest step still has bands, though none starts at 0" {
   expect bands("a,36,3000,1,299,10", Policy { ..usual, step: 100 }) == "100..200"
 }
 
+// These ranges hold no multiple of the step, just one, and two that are above all the fruit.
+test "a size that the step keeps from its fruit isn't said to have none" {
+  (range, sampled) = each(("101,149", 144), ("90,110", 60), ("101,300", 147))
+  found = advice_for("a,36,3000,{range},10", Policy { ..usual, step: 100 })[0]
+  expect found.verdict == :skip(:no_fruit_on_step)
+  expect found.sampled == sampled and not found.is_uncertain and found.possible_trays == 0
+}
+
+test "the step isn't blamed for a range that has no fruit" {
+  range = each("301,349", "300,400")
+  expect advice_for("a,10,3000,{range},10", Policy { ..usual, step: 100 })[0].verdict
+    == :skip(:no_fruit)
+}
+
 // By default, the lot has about 1,000 fruit in each gram.
 fn contracted(rows: Str, terms: Str, lot: LotFruit = 76_000) -> List<SizeAdvice> {
   offered = contracts.parse("size,min_trays,max_trays,extra_price\n{terms}", read_sizes(rows))

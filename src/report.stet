@@ -162,6 +162,7 @@ fn skipped(advice: Advice) -> Text {
 fn explain(reason: Reason) -> Text {
   match reason {
     :no_fruit => "no fruit is expected in its range"
+    :no_fruit_on_step => "the grader's steps leave it no band with fruit"
     :too_risky(least) => "at best, {least}% of its trays would be light"
     :others_earn_more => "it would add no earnings in its place in the order"
     :gives_way => "it gives way to the contracts"

@@ -131,6 +131,7 @@ fn expect_verdicts(report: Str, job: Job, packed: [Packed]) {
         continue
       }
       :skip(:no_fruit) => "no fruit is expected in its range"
+      :skip(:no_fruit_on_step) => "the grader's steps leave it no band with fruit"
       :skip(:too_risky(least)) => "at best, {least}% of its trays would be light"
       :skip(:others_earn_more) => "it would add no earnings in its place in the order"
       :skip(:gives_way) => "it gives way to the contracts"

@@ -44,9 +44,16 @@ pub spec fn has_band_with(risk: Risk, size: TraySize, step: Step, answers: Answe
   }
 }
 
+spec fn has_fruit_in_range(size: TraySize, answers: Answers) -> Bool {
+  estimate_for(size, size.permitted, answers) is not none
+}
+
 pub spec fn is_true_of(reason: Reason, size: TraySize, policy: Policy, answers: Answers) -> Bool {
   match reason {
-    :no_fruit => is_least_risk(none, size, policy.step, answers)
+    :no_fruit =>
+      is_least_risk(none, size, policy.step, answers) and not has_fruit_in_range(size, answers)
+    :no_fruit_on_step =>
+      is_least_risk(none, size, policy.step, answers) and has_fruit_in_range(size, answers)
     :too_risky(least) =>
       least > policy.max_risk and is_least_risk(least, size, policy.step, answers)
     :others_earn_more | :gives_way => any band: Band { is_safe(size, band, policy, answers) }
