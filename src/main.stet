@@ -9,6 +9,7 @@ import ./report
 import ./sample
 import ./sheet
 import ./sizes
+import ./weights { Step }
 
 // Sets a kiwifruit grader's weight boundaries, so that trays are rarely light.
 data Options {
@@ -19,6 +20,7 @@ data Options {
   min_sampled: Size = 30,     // a size with fewer sampled fruit is uncertain
   fruit: LotFruit = 100_000,  // how many fruit will be graded
   contracts: cli.File?,       // CSV with size, min_trays, max_trays and extra_price
+  step: Step = 1,             // every boundary is a multiple of this
 }
 
 Options is cli.Cli {
@@ -26,7 +28,8 @@ Options is cli.Cli {
   sizes as "--sizes FILE",
   scale_error as "--scale-error GRAMS",
   max_risk as "--max-risk PERCENT",
-  contracts as "--contracts FILE"
+  contracts as "--contracts FILE",
+  step as "--step GRAMS"
 }
 
 const nothing_to_pack: u8 = 1
@@ -53,6 +56,7 @@ fn run(options: Options) {
       and identical(scale_error, options.scale_error)
       and policy.max_risk == options.max_risk
       and policy.min_sampled == options.min_sampled
+      and policy.step == options.step
       and lot == options.fruit
   }
 
@@ -81,7 +85,12 @@ fn run(options: Options) {
     tray_sizes = load(file, text => contracts.parse(text, tray_sizes))
   }
 
-  policy = Policy { max_risk: options.max_risk, min_sampled: options.min_sampled }
+  policy = Policy {
+    max_risk: options.max_risk,
+    min_sampled: options.min_sampled,
+    step: options.step,
+  }
+
   advised = advice.advise(sampled, options.scale_error, tray_sizes, policy, options.fruit)
   io.write_stdout(report.write(advised)) catch e {
     fail Failure { exit_code: output_lost, message: "the report is incomplete: {e}" }

@@ -45,17 +45,19 @@ fn mark_for(job: Job, band: Band) -> Row {
 
 data Packed { size: TraySize, band: Band }
 
-// Checks that the settings give each reading one outlet, and returns the sizes that they pack.
+// Checks that the settings are on the step and give each reading one outlet, and returns the sizes
+// that they pack.
 fn read_settings(report: Str, job: Job) -> List<Packed> {
   rows = section(report, "GRADER SETTINGS")
   expect rows[0] == ["Scale reading", "Goes to"]
   if rows[1..] == [["any weight", "rejects"]] { return [] }
 
   var reached = grams(rows[1][0].trim_prefix("under ").trim_suffix(" g")), packed = List<Packed>()
-  expect rows[1] == ["under {reached} g", "rejects"]
+  expect rows[1] == ["under {reached} g", "rejects"] and reached % job.policy.step == 0
   for row in rows[2..rows.size - 1] {
     below = grams(row[0].trim_prefix("{reached} to under ").trim_suffix(" g"))
     expect row[0] == "{reached} to under {below} g" and reached < below
+    expect below % job.policy.step == 0
     band = Band { from: reached, below }
     reached = below
     if row[1..] == ["rejects"] { continue }
@@ -156,6 +158,7 @@ fn possible_trays(crop: Crop, job: Job, size: TraySize) -> Int {
   var most = 0
   for from in size.permitted.from..size.permitted.below {
     for below in from + 1..=size.permitted.below {
+      if from % job.policy.step != 0 or below % job.policy.step != 0 { continue }
       most = max(most, safe_trays(crop, job, size, Band { from, below }))
     }
   }
@@ -226,6 +229,7 @@ fn run_job(job: Job) -> CommandResult {
   scenarios.write_file("sizes", job.sizes_csv())
   limits = "--max-risk {job.policy.max_risk} --min-sampled {job.policy.min_sampled}"
   var line = "--scale-error {job.scale_error} --fruit {job.lot_fruit}"
+  if job.policy.step != 1 { line += " --step {job.policy.step}" }
   if job.has_contracts() {
     scenarios.write_file("contracts", job.contracts_csv())
     line += " --contracts contracts"
@@ -259,6 +263,12 @@ test "every boundary, name, mark and figure reads back from the report" (seed: u
 test "with contracts, so do their rows, their cost and the shortfall" (seed: u64) with scenarios {
   set_time_limit(120s)
   job = Job.draw_with_contracts(seed)
+  expect_true_report(job, job)
+}
+
+test "with a step, so do boundaries that are multiples of it" (seed: u64) with scenarios {
+  set_time_limit(120s)
+  job = Job.draw_with_step(seed)
   expect_true_report(job, job)
 }
 
