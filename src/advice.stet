@@ -78,6 +78,16 @@ pub fn Advice.bands(self) -> List<Band?> {
   @sizes.map(advised => advised.verdict.band())
 }
 
+pub fn Advice.settings(self) -> List<grader.Setting> {
+  // The grader can be set to every boundary, including those next to rejects.
+  claim every setting in result {
+    (if setting.from is some(grams) { grams % @policy.step == 0 })
+      and (if setting.below is some(grams) { grams % @policy.step == 0 })
+  }
+
+  grader.settings(@bands())
+}
+
 pub fn Advice.shortfall(self) -> Int { @sizes.sum(advised => advised.shortfall()) }
 
 spec fn Advice.bands_without_minimums(self) -> [Band?] {

@@ -24,7 +24,7 @@ pub fn write(advice: Advice) -> Text {
 
 fn settings(advice: Advice) -> Text {
   var rows: List<List<Text>> = [["Scale reading", "Goes to"]]
-  for setting in grader.settings(advice.bands()) {
+  for setting in advice.settings() {
     rows.push(match setting.outlet {
       :rejects => [readings(setting), "rejects"]
       :size(i) => [readings(setting), "size {advice.sizes[i].size.name}"] + mark(advice.sizes[i])
