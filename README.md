@@ -1,9 +1,9 @@
 # Kiwifruit Size Boundaries
 
 Sets a packing line's weight boundaries so that fixed-count trays rarely come up light, while giving
-away as little fruit as practical. Of all the whole-gram boundaries that keep each size in its range
-and within the permitted risk, it picks those that earn the most at your tray prices. If you
-owe trays to buyers, filling those comes first.
+away as little fruit as practical. Of all the boundaries that your grader can take, and that keep each
+size in its range and within the permitted risk, it picks those that earn the most at your tray prices.
+If you owe trays to buyers, filling those comes first.
 
 ## Running it
 Building needs Python 3.11 or later and a C compiler. Keep the folder main.foreign beside the program.
@@ -61,6 +61,7 @@ sizes in their order on the line. That changes no boundary, mark or exit code.
 | `--min-sampled N` | A size with fewer sampled fruit is uncertain (30) |
 | `--fruit N` | How many fruit will be graded (100000) |
 | `--contracts FILE` | CSV with a row for any of the sizes, in any order (see below) |
+| `--step GRAMS` | Every boundary is a multiple of this whole number, from 1 to 100 (1) |
 
 A size has a name (`size`), the fruit in a tray (`count`), the tray's minimum weight (`promised_g`),
 its permitted scale readings (at least `from_g`, and less than `below_g`) and the tray's `price`.
@@ -71,6 +72,18 @@ fruit. So to have a catch-all pack take the fruit above another size, raise its 
 
 The exit code is 1 if no size can be recommended, 2 for bad input, and 3 if the report can't be written.
 Otherwise it's 4 if any tray is short of the contracts.
+
+## A grader that's set in steps
+With `--step 5`, every boundary is a multiple of 5 g, including those next to rejects. The figures, marks
+and exit code are for those boundaries. Possible, "at best" and the minimums' cost count only settings
+that this grader can take. Your files need no editing, and the sizes keep their order.
+
+**You get the best boundaries on the step, which aren't always the nearest.** The nearest may be too
+risky, lie outside a size's range or earn less. In the example, 72 g becomes 75, since size 42 isn't
+permitted 70, and 137 g becomes 140.
+
+A size's range has to hold two multiples of the step, with fruit between them. If it doesn't, though
+the range has fruit, the size is left out because "the grader's steps leave it no band with fruit".
 
 ## Packing to contracts
 example/contracts.csv says that you owe 300 trays of size 27, and that size 36 fetches only 4.00 after
@@ -103,7 +116,7 @@ The minimums cost 21.45 in value.
 After the report, it prints `kiwisize: trays short of the contracts: 14` on standard error, and exits with 4.
 - Whole trays are the expected trays rounded down. Short and Extra count those below the minimum and
   above the maximum. Value still counts fractions of a tray, at the two prices.
-- Possible is the most whole trays that any safe, permitted band could give that size alone.
+- Possible is the most whole trays that any safe, permitted band on the step could give that size alone.
 - The cost is how much more Value you'd get with every minimum at 0. A size that would be packed then,
   but isn't now, is listed as one that "gives way to the contracts".
 
@@ -167,6 +180,7 @@ within 15%, and the estimated risk was 1 to 2 times the true one.
 These hold whatever Python answers. So they're about estimated risk, and not about true risk.
 - The grader settings' boundaries are increasing whole grams, and every reading goes to exactly one
   size or to rejects. Each size gets its recommended band, and nothing else.
+- Every one of those boundaries is a multiple of the step, including those next to rejects.
 - No recommended size is over the limit by either estimate, or has a band outside its permitted range,
   whatever the contracts say. Those estimates are Python's answer for that band, with that size's count
   and promised weight, from your sample and scale error. The band's risk is the higher of them.
@@ -178,7 +192,8 @@ These hold whatever Python answers. So they're about estimated risk, and not abo
 - If any size has fewer than 10 fruit to a pack, the report ends with the warning for just those
   sizes, in order. Otherwise the warning is empty. Turning their names into its sentence is only tested.
 
-These also suppose that Python always gives one question the same answer.
+These also suppose that Python always gives one question the same answer. They count only boundaries
+and bands that are on the step.
 - No other boundaries that keep each size in its range, and within the limit by both estimates, leave
   fewer trays short, with the sizes in the same order. None that leave as few short are expected to
   earn more. For this, earnings are rounded down by less than a billionth of a cent for each fruit, and
@@ -188,7 +203,8 @@ These also suppose that Python always gives one question the same answer.
   do would earn more. A size gives way exactly when those pack it and the advice doesn't. Working out
   the cost from them is only tested.
 - If a size is left out for having no fruit or no safe band, that's so, and the risk that's given is
-  the least of all its bands. Any other size that's left out does have a safe band.
+  the least of all its bands. The steps are blamed just when its whole range has fruit and none of its
+  bands does. Any other size that's left out does have a safe band.
 
 The proofs start after the files are parsed. Apart from the warning's place, they stop before the
 advice and the settings become text. They don't rule out a crash.
@@ -201,7 +217,7 @@ advice and the settings become text. They don't rule out a crash.
 - That ties go to the least giveaway, against a plain model on drawn jobs, and then to the higher
   boundaries, on a few examples.
 - The report's text. On drawn jobs, every boundary, name, mark, figure and reason is read back from it,
-  with contracts and without. The minimums' cost is checked against fresh advice with each at 0.
+  with and without contracts and a step. The minimums' cost is checked against fresh advice with each at 0.
 - Reading the files and the options, putting the sizes in an order that their names can't change,
   telling names apart, and the exit codes.
 
