@@ -177,37 +177,38 @@ uncertain. On a crop with one peak, one outlier among 20 to 100 fruit does littl
 within 15%, and the estimated risk was 1 to 2 times the true one.
 
 ## What's proved
-These hold whatever Python answers. So they're about estimated risk, and not about true risk.
-- The grader settings' boundaries are increasing whole grams, and every reading goes to exactly one
-  size or to rejects. Each size gets its recommended band, and nothing else.
-- Every one of those boundaries is a multiple of the step, including those next to rejects.
+The proofs are about what the program decides, from your options and your files as it has read them.
+They take Python's estimates as given, so they say nothing of the true risk or the true tray counts.
+- Boundaries are increasing whole grams, and every reading goes to exactly one size or to rejects.
+  Each size gets its recommended band, and nothing else.
+- Every boundary is a multiple of the step, including those next to rejects.
 - No recommended size is over the limit by either estimate, or has a band outside its permitted range,
-  whatever the contracts say. Those estimates are Python's answer for that band, with that size's count
-  and promised weight, from your sample and scale error. The band's risk is the higher of them.
+  whatever the contracts say.
+- A recommended size's estimates are for its own band, count and promised weight, from your sample and
+  scale error. Its risk is the higher of the two.
 - A size is uncertain exactly when too few sampled fruit lie in its band, or in its permitted range
   if it's left out.
-- The advice is worked out from the parsed files and your options, and a run that succeeds prints
-  that advice's report and nothing else. No run succeeds if its advice leaves a tray short.
-- Reading the contracts changes neither the sizes' order nor anything else about them.
-- If any size has fewer than 10 fruit to a pack, the report ends with the warning for just those
-  sizes, in order. Otherwise the warning is empty. Turning their names into its sentence is only tested.
+- A contract never changes the sizes' order, or anything that the sizes file says.
+- A run that succeeds leaves no expected tray short, and prints its report and nothing else. What the
+  other runs print, including those with trays short, is only tested.
+- The report ends with the warning about small packs if any size has fewer than 10 fruit to a pack.
+  The warning is for just those sizes, in order.
 
-These also suppose that Python always gives one question the same answer. They count only boundaries
-and bands that are on the step.
-- No other boundaries that keep each size in its range, and within the limit by both estimates, leave
-  fewer trays short, with the sizes in the same order. None that leave as few short are expected to
-  earn more. For this, earnings are rounded down by less than a billionth of a cent for each fruit, and
-  a band in which Python expects no fruit doesn't count.
-- Each size's whole and possible trays, and the total shortfall, are as described above.
-- The boundaries that the minimums' cost is measured against keep the same rules, and no others that
-  do would earn more. A size gives way exactly when those pack it and the advice doesn't. Working out
-  the cost from them is only tested.
-- If a size is left out for having no fruit or no safe band, that's so, and the risk that's given is
-  the least of all its bands. The steps are blamed just when its whole range has fruit and none of its
+The next rules also suppose that Python always gives one question the same answer. They count only
+bands that are on the step, and that are expected to take at least one fruit in a million.
+- No other safe, permitted boundaries, with the sizes in the same order, leave fewer trays short in
+  total. None that leave as few short are expected to earn more. For this, earnings are rounded down
+  by less than a billionth of a cent for each fruit.
+- Whole trays, Possible and the total shortfall are as "Packing to contracts" describes them.
+- The minimums' cost is measured against the safe, permitted boundaries that earn the most, with the
+  sizes in the same order. A size "gives way" exactly when it's left out, but those would pack it.
+- If a size is left out for having no fruit or no safe band, that's so, and "at best" is the least
+  risk of all its bands. The steps are blamed just when its whole range has fruit and none of its
   bands does. Any other size that's left out does have a safe band.
 
-The proofs start after the files are parsed. Apart from the warning's place, they stop before the
-advice and the settings become text. They don't rule out a crash.
+**Getting those decisions into the report is only tested.** That includes passing the chosen bands on
+to GRADER SETTINGS, printing each boundary, name and mark, and working out Fruit, Trays, Value, the
+surplus, Extra and the minimums' cost. Nor do the proofs rule out a crash, or good input being refused.
 
 ## What's only tested
 - Python's estimates, against textbook values and against packed trays of 1 to 42 fruit, in bands
@@ -218,8 +219,8 @@ advice and the settings become text. They don't rule out a crash.
   boundaries, on a few examples.
 - The report's text. On drawn jobs, every boundary, name, mark, figure and reason is read back from it,
   with and without contracts and a step. The minimums' cost is checked against fresh advice with each at 0.
-- Reading the files and the options, putting the sizes in an order that their names can't change,
-  telling names apart, and the exit codes.
+- Reading the files and the options, giving each contract to the right size, putting the sizes in an
+  order that their names can't change, telling names apart, and the exit codes.
 
 ## What's checked at run time
 Each input and each of Python's answers is checked to be in its range.
