@@ -1,5 +1,75 @@
 # Reviews
 
+## 2027-01-08, a second look, at ee96086
+Two more bugs were found. The code hasn't changed since the review below, so its bug still stands.
+
+### What was tried
+- Two sizes with the same terms, renamed, under 36 sets of contracts. The name mattered in 15.
+- 1,000 random crops, with each unmarked size's risk set beside the exact risk of trays drawn from the
+  sample. Bug 2 came from this. So did larger misses with a scale error of 0, which I didn't count,
+  since they rest on taking the recorded weights at a boundary as exact.
+- 1,000 jobs at the edges: two fruit, weights of 0.01 and 1,000 g, no spread, scale errors of 0 and
+  1,000 g, and the largest promises, prices and lots. None crashed, or changed when its rows were shuffled.
+- Starting the program through a link, with no environment, with a stray PYTHONPATH, with closed
+  streams, without main.foreign, and 16 at once. Repeated options, UTF-16 and repeated columns.
+- Many sizes. 500 took 17 s, and 40 that each permit 30 to 250 g took 11 s.
+
+### Bug 1: renaming a size moves the boundaries, and leaves a contract unfilled
+Size 36 is sold to two buyers. A contract may give a size only once, so each buyer has a row.
+
+    for name in 36-Europe 36-Spain; do
+      { grep -v ^36, example/sizes.csv; printf '%s,36,3550,88,108,9.60\n' 36-Japan $name; } > sizes.csv
+      printf 'size,min_trays,max_trays,extra_price\n36-Japan,600,,\n%s,100,,\n' $name > contracts.csv
+      tmp/main --sample example/sample.csv --sizes sizes.csv --scale-error 1.5 --contracts contracts.csv
+    done
+
+**The right answer** is the same boundaries both times, since only a name differs. NOTES.md says "A name
+never moves a boundary", and README.md that names can't change the sizes' order. The second run shows
+that both contracts can be filled. NOTES.md also says that a contract never changes the order, so the
+owner may have to say which rule yields for sizes that differ only in their contracts.
+
+**The program** gives 36-Spain 105 to under 107 g and 126 trays, starts size 33 at 107 g, and exits 0.
+But it leaves 36-Europe out, as one that "gives way to the contracts", starts size 33 at 105 g, and
+exits 4 with 100 trays short. That report has no note about the order, so nothing points to the name.
+
+With minimums of 300 and 100, both runs exit 0, but they earn 29,167.47 and 29,523.88. Without
+contracts, renaming moved no boundary.
+
+### Bug 2: one runt takes a bag of ten over the limit, with no heavy fruit in the sample
+    { echo weight_g; for i in $(seq 45); do seq 115 125; done; echo 60; } > sample.csv
+    printf 'size,count,promised_g,from_g,below_g,price\nbag,10,1150,50,190,9\n' > sizes.csv
+    tmp/main --sample sample.csv --sizes sizes.csv --scale-error 1.5
+
+**The right answer** starts the band at 60 g or more, where 0.84% are light, and loses only 0.1% of the
+fruit. From 56 g, 1.67% are light, both by an exact sum and in a million bags drawn from this very
+sample, so it isn't the luck of the sample. README.md owns to this miss only for small packs and for
+sizes that are marked uncertain.
+
+**The program** recommends 56 to under 190 g, says that 1.00% will be light, and exits 0, with no mark
+or warning.
+
+This is milder than the bug below, but a cure for the heavy fruit alone would leave it. That review's
+sample without its 180 g fruit, promised at 1,140 g, shows 0.99% and packs 1.47%. Among the random
+crops, packs of 12 to 25 with runts were 1.2 to 1.7 times their limit at worst. The worst cases were
+narrow crops in a wide range.
+
+### For the owner to decide
+1. **A grader that rounds its readings to whole grams makes far more trays light.** The program takes
+   a reading of 94.6 g to be under 95. If the grader makes that 95 before it sorts, every boundary is in
+   effect half a gram lower, though its error has no bias. With 5,000 fruit spread evenly through
+   110 ± 18 g, and the example's sizes and scale, size 36 shows 0.90% and would pack 8.2%. Five of the
+   seven unmarked sizes would be over the limit. No document says which is supposed. Do your graders round?
+2. **If an option is given twice, the first is dropped without a word.** With `--contracts a.csv
+   --contracts b.csv`, where they hold `27,300,,` and `36,100,,`, the example exits 0 with 182 of the 300
+   trays owed. Two orchards' `--sample` files go the same way, even if the first doesn't exist. Should a
+   second file be refused?
+3. **The sizes' order can leave a contract unfilled for a few cents.** In bug 1, price 36-Europe at 9.50
+   and it's 100 trays short, but at 9.70 none are. That follows "the cheaper goes first". The reason
+   given is that it "would add no earnings", though it's owed. Should the order yield to a contract here?
+4. **A tally is read as one fruit to a row.** The example's sample as `weight_g,count`, in whole grams,
+   gives size 27 444 trays and not 182, with exit 0. Every size is marked uncertain, but the report
+   doesn't say how many fruit it read. Should it?
+
 ## 2027-01-08, at 03256f3
 One bug was found, in the risk. None was found in `--step`, the contracts or the search.
 
