@@ -1,10 +1,7 @@
 # Notes
 
 ## Open questions
-- The ticket for `--step` asks for the boundaries to be rounded. But the nearest step can put a size over
-  the risk limit or outside its range, or do worse than another (rules 3, 4 and 6). So you're given the
-  best boundaries that are on the step, which may not be the nearest ones, and may pack other sizes. The
-  ticket's cases agree. Is that what you want?
+None.
 
 ## Rules that must always hold
 1. My boundaries are whole grams, and each is higher than the one before.
@@ -30,7 +27,7 @@
   doesn't bring on the note about the order.
 - If fruit is expected in a size's range, but the step leaves it no band, or only bands with no fruit, it's
   left out because "the grader's steps leave it no band with fruit". The files aren't refused for that.
- is rejected if the lighter one isn't permitted to take it and it would make
+- Fruit between two sizes is rejected if the lighter one isn't permitted to take it and it would make
   the heavier one too risky. Rejects earn nothing, and don't count as surplus.
 - The least total shortfall wins, then the most earnings, then the least giveaway, and then the higher
   boundaries. So one tray that's owed outweighs any earnings, and any gain outweighs any giveaway.
@@ -40,6 +37,10 @@
   maximum earns above the extra price is exact.
 - Contracts that make every tray worthless, and owe none, can leave no size to recommend (exit 1).
 - The sample is taken to be weighed accurately, and the grader's error to have no bias.
+- The grader is taken to sort by unrounded readings, so 94.6 g is under 95 g.
+- Each row of the sample is one fruit, whatever its other columns say.
+- A file's last line needs no line end.
+- A wide step may reject most of the fruit. That alone brings no warning, and changes no exit code.
 - No storage loss is allowed for, and the risk has no margin for the luck of the sample.
 - By default, 1% of a size's trays may be light, and a size with under 30 sampled fruit is uncertain.
 - A band's risk is the higher of two estimates, from the sample smoothed and as it was weighed. That's
