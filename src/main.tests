@@ -801,3 +801,63 @@ test "a step that isn't a whole number from 1 to 100 is refused" with scenarios 
 test "--help lists the step" with scenarios {
   with_tool(() => { expect run_command("--help").stdout.contains("--step GRAMS") })
 }
+
+fn run_bag(weighed: Str, promised_grams: Int, options: Str = "") -> CommandResult {
+  write_file("sample", weighings.as_csv(weighed))
+  write_file("sizes", "{header}bag,10,{promised_grams},50,190,9\n")
+  run_command("{files} --scale-error 1.5 {options}")
+}
+
+// Of the bags that are drawn from this sample, 2.0% are light from 50 g, and 0.6% from 61 g.
+test "a heavy fruit doesn't hide the bags that a runt makes light" with scenarios {
+  with_tool(() => {
+    weighed = weighings.level(111, 129, 16) + "60 180"
+    printed = run_bag(weighed, 1145).stdout
+    expect [61, 62, 63].any(from => printed.contains("\n{from} to under 190 g  size bag\n"))
+
+    stdout = """
+      GRADER SETTINGS
+      Scale reading      Goes to
+      under 70 g         rejects
+      70 to under 182 g  size bag
+      182 g and over     rejects
+
+      EXPECTED FROM 100,000 FRUIT
+      Size     Fruit   Trays     Value  Surplus kg  g/tray  Light  Sampled
+      bag      99.7%  9966.1  89694.69       566.3      57  0.29%      305
+      Packed   99.7%  9966.1  89694.69       566.3
+      Rejects   0.3%
+
+      Light is the estimated share of light trays. The limit is 1.00%.
+
+      """
+    expect run_bag(weighed, 1145, "--step 14") == CommandResult { stdout }
+  })
+}
+
+// Of the bags that are drawn from this sample, 1.7% are light from 56 g, and 0.9% from 60 g.
+test "a lone runt doesn't take a bag over the limit" with scenarios {
+  with_tool(() => {
+    weighed = weighings.level(115, 125, 45) + "60"
+    printed = run_bag(weighed, 1150).stdout
+    expect [60, 61, 62].any(from => printed.contains("\n{from} to under 190 g  size bag\n"))
+
+    stdout = """
+      GRADER SETTINGS
+      Scale reading      Goes to
+      under 70 g         rejects
+      70 to under 182 g  size bag
+      182 g and over     rejects
+
+      EXPECTED FROM 100,000 FRUIT
+      Size     Fruit   Trays     Value  Surplus kg  g/tray  Light  Sampled
+      bag      99.8%  9979.8  89818.55       498.6      50  0.01%      495
+      Packed   99.8%  9979.8  89818.55       498.6
+      Rejects   0.2%
+
+      Light is the estimated share of light trays. The limit is 1.00%.
+
+      """
+    expect run_bag(weighed, 1150, "--step 14") == CommandResult { stdout }
+  })
+}

@@ -79,3 +79,8 @@ pub const broad_300 = """
   133.2 133.6 134.0 134.3 134.7 135.1 135.5 135.9 136.3 136.8 137.3 137.7 138.2 138.8 139.3 139.9
   140.5 141.2 141.9 142.6 143.4 144.3 145.3 146.4 147.6 149.1 150.8 153.1 156.4 162.8
   """
+
+// Has `copies` fruit of each whole weight from `lightest` to `heaviest`.
+pub fn level(lightest: Int, heaviest: Int, copies: Int) -> Text {
+  List.filled_by(heaviest - lightest + 1, i => "{lightest + i} ").join("").repeat(copies)
+}
