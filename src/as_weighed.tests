@@ -2,19 +2,9 @@
 // takes point by point, where Python has formulas.
 import math { tau }
 import ./crop { Crop }
+import ./orchard { bell_below, chance_of_reading_in }
 import ./packhouse { Job }
 import ./weights { Band, FruitGrams }
-
-fn bell_below(deviations: F64) -> F64 { (1.0 + (deviations / 2.0.sqrt()).erf()) / 2.0 }
-
-fn chance_of_reading_in(band: Band, grams: F64, scale_error: F64) -> F64 {
-  if scale_error == 0.0 {
-    return if band.holds(grams) { 1.0 } else { 0.0 }
-  }
-
-  bell_below((F64(band.below) - grams) / scale_error)
-    - bell_below((F64(band.from) - grams) / scale_error)
-}
 
 // The true weights of the fruit that a band takes.
 data Taken { mean: F64, stdev: F64, skewness: F64 }

@@ -16,7 +16,7 @@ pub data Job {
   lot_fruit: Int,
 }
 
-fn one_of<T: Copy>(edit rng: random.Rng, choices: [T]) -> T { choices[rng.below(choices.size)] }
+pub fn one_of<T: Copy>(edit rng: random.Rng, choices: [T]) -> T { choices[rng.below(choices.size)] }
 
 pub fn Job.draw(seed: u64) -> Job {
   var rng = random.new(seed), weights = List<FruitGrams>(), drawn = List<TraySize>()
