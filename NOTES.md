@@ -1,12 +1,13 @@
 # Notes
 
 ## Open questions
-None.
+- You didn't say how light a runt is. I took it to be at least a tenth, and nearly four deviations, below
+  its band's median (README.md has the rule). Milder ones keep the risk that they had. Is that right?
 
 ## Rules that must always hold
 1. My boundaries are whole grams, and each is higher than the one before.
 2. Whatever the scale reads, the fruit goes to exactly one size or to rejects.
-3. I'm never told to pack a size whose risk of light trays is above what I permit, by either estimate,
+3. I'm never told to pack a size whose risk of light trays is above what I permit, by any estimate,
    whatever the contracts say.
 4. No size takes readings outside its permitted range, whatever the contracts say.
 5. A size with too few sampled fruit is marked as uncertain.
@@ -43,8 +44,9 @@ None.
 - A wide step may reject most of the fruit. That alone brings no warning, and changes no exit code.
 - No storage loss is allowed for, and the risk has no margin for the luck of the sample.
 - By default, 1% of a size's trays may be light, and a size with under 30 sampled fruit is uncertain.
-- A band's risk is the higher of two estimates, from the sample smoothed and as it was weighed. That's
-  the risk in rule 6, under Light and in "at best". README.md says how each is made.
+- A band's risk is the highest of its estimates: from the sample smoothed, as it was weighed and, for
+  packs of ten or more in a band with runts, from the trays that the sample could give. That's the risk
+  in rule 6, under Light and in "at best". README.md says how each is made, and what a runt is.
 - A band that's expected to take less than one fruit in a million is never recommended.
 - A risk is rounded up to 0.01% before it's compared or shown. One that equals the limit is permitted.
 - A size that's left out is marked uncertain by the sampled fruit in its whole permitted range,

@@ -124,20 +124,28 @@ After the report, it prints `kiwisize: trays short of the contracts: 14` on stan
 real lot may fall short of a minimum that the report shows as met. To leave a margin, raise the minimum.
 
 ## How far to trust the estimates
-src/crop.py uses `statistics.NormalDist` to estimate each band's risk twice.
+src/crop.py uses `statistics.NormalDist` to estimate each band's risk twice, or three times if it has runts.
 1. **Smoothed.** Each sampled fruit is spread over the weights near it, and moved a little toward the
    mean. Shares, trays, value, surplus and whether a band has fruit come from this alone.
 2. **As weighed.** Each fruit stays at its own weight, to a tenth of a gram, with a standard deviation
    of 0.5 g. This finds the light trays that smoothing hides, as it does in a blended crop.
+3. **With its runts,** for packs of 10 or more. This works out how many trays drawn from the sample
+   would be light, with whatever runts and heavy fruit each gets, and supposes no bell curve. It errs a
+   little high, since about half of the trays that just meet their promise count as light.
 
-**A band's risk is the higher of the two.** That's what is held to the limit, shown under Light and
-given as "at best". Where the second expects less than one fruit in a million in the band, the first
-stands alone. Otherwise it counts, even with no sampled weight in the band, and whatever
+**A band's risk is the highest of these.** That's what is held to the limit, shown under Light and
+given as "at best". Where the second expects less than one fruit in a million in the band, it doesn't
+count. Otherwise it counts, even with no sampled weight in the band, and whatever
 `--min-sampled` is.
 
-Both add the scale's error, treat a tray's weight as normal, and raise the risk where a band has a few
-fruit far lighter than the rest. They assume that a size's fruit are well mixed before they reach the
-trays. No storage loss is allowed for, so add any to the promised weight.
+All three add the scale's error, and assume that a size's fruit are well mixed before they reach the
+trays. The first two treat a tray's weight as normal, with an allowance for a lean to the light side.
+No storage loss is allowed for, so add any to the promised weight.
+
+**A runt** is a sampled fruit that's below its band's median by more than a tenth, and by more than 5.5
+times the distance to the nearer quartile, which is 3.7 deviations on a bell curve. One that the scale
+may misread into the band counts by that chance, down to one runt in 10,000 trays. But if the band
+starts above every such weight, the fruit has to be a runt of the whole sample too.
 
 ### The misses that remain
 **The risk has no margin for the luck of the sample.** If light trays are costly, set a lower limit.
@@ -157,8 +165,13 @@ fruit, 0.7 for packs of four and 0.3 for trays of 18. Among its heaviest fruit, 
 alone was over by up to 27, 3.4 and 1. That rejects fruit that could have been packed. But the risk is
 understated where one runt makes a small pack light.
 
+**Light fruit that aren't runts can still be missed,** if they're too mild or too many. Add ten fruit of
+94 g and ten of 146 g to 304 of 111 to 129 g, and a bag of ten promised at 1,138 g shows 0.97% light,
+but packs 1.1%. In 2,400 trials with light and heavy fruit added, the worst was twice its estimate, in a
+crop with three broad peaks. A narrow band with only a few sampled fruit can be much further out.
+
 **A blended crop's risk is overstated** on the light side of each peak, where smoothing errs the other
-way. And neither estimate can see fruit that the sample missed, such as rare runts. These samples were
+way. And no estimate can see fruit that the sample missed, such as rare runts. These samples were
 spread evenly through their crops, so none of this is bad luck:
 
 | Crop, as mean ± deviation | Sampled | Pack | Band | Estimated light | Packed light |
@@ -182,10 +195,10 @@ They take Python's estimates as given, so they say nothing of the true risk or t
 - Boundaries are increasing whole grams, and every reading goes to exactly one size or to rejects.
   Each size gets its recommended band, and nothing else.
 - Every boundary is a multiple of the step, including those next to rejects.
-- No recommended size is over the limit by either estimate, or has a band outside its permitted range,
+- No recommended size is over the limit by any estimate, or has a band outside its permitted range,
   whatever the contracts say.
 - A recommended size's estimates are for its own band, count and promised weight, from your sample and
-  scale error. Its risk is the higher of the two.
+  scale error. Its risk is the highest of them.
 - A size is uncertain exactly when too few sampled fruit lie in its band, or in its permitted range
   if it's left out.
 - A contract never changes the sizes' order, or anything that the sizes file says.
@@ -215,6 +228,8 @@ surplus, Extra and the minimums' cost. Nor do the proofs rule out a crash, or go
   all through five crops, and with outliers in small samples. The last table's rows are among the
   tests. So is its giving one question the same answer.
 - The estimate as weighed, and when it counts, against a slow model.
+- The estimate with runts, against an exact sum of every tray, on drawn crops with runts and heavy
+  fruit. Which packs and bands get it is tried on examples.
 - That ties go to the least giveaway, against a plain model on drawn jobs, and then to the higher
   boundaries, on a few examples.
 - The report's text. On drawn jobs, every boundary, name, mark, figure and reason is read back from it,

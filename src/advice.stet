@@ -46,7 +46,7 @@ pub type Advice {
   pub readonly lot: LotFruit,
   pub readonly sizes: List<SizeAdvice>,
 }
-  // No recommended size exceeds the permitted risk by either estimate, takes readings outside its
+  // No recommended size exceeds the permitted risk by any estimate, takes readings outside its
   // permitted range, or has a boundary that isn't a multiple of the step.
   claim every advised in @sizes {
     if advised.verdict is :pack(band, estimate) {

@@ -32,7 +32,7 @@ test "a size reaches down as far as the permitted risk lets it" {
   expect bands("a,36,3600,80,110,10", Policy { ..usual, max_risk: 5 }) == "93..110"
 }
 
-test "by either estimate, a risk on the limit is permitted, and one just above it isn't" {
+test "by any estimate, a risk on the limit is permitted, and one just above it isn't" {
   (risk, expected) = each((Risk(1), "100..101"), (1.01, "none"))
   alone = Estimate { share: 5, smoothed_risk: risk, as_weighed_risk: none, surplus_mg: 0 }
   crop.Crops.estimate.answer_next(
@@ -40,6 +40,8 @@ test "by either estimate, a risk on the limit is permitted, and one just above i
       alone,
       Estimate { ..alone, as_weighed_risk: 0 },
       Estimate { ..alone, smoothed_risk: 0, as_weighed_risk: risk },
+      Estimate { ..alone, runt_risk: 0 },
+      Estimate { ..alone, smoothed_risk: 0, as_weighed_risk: 0, runt_risk: risk },
     )
   )
 

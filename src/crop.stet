@@ -15,19 +15,22 @@ pub type Percent = Decimal(2)
 pub type Risk = Percent where 0 <= it <= 100
 
 // Smoothing the sample can hide light trays, so a band's risk is also estimated without it.
+// Both of those can miss the trays that runts make light, so a band with runts has a third risk.
 pub data Estimate {
   share: Share,  // the fruit that the band takes, out of `whole_crop`
   smoothed_risk: Risk,
-  as_weighed_risk: Risk?,  // none if that expects less than one fruit in a million in the band
-  surplus_mg: Size,        // what the average tray holds above its promised weight
+  as_weighed_risk: Risk?,   // none if that expects less than one fruit in a million in the band
+  runt_risk: Risk? = none,  // none if the band has no runts, or the pack has fewer than 10 fruit
+  surplus_mg: Size,         // what the average tray holds above its promised weight
 }
 
 // The risk that's held to the limit, and shown.
 pub fn Estimate.light_risk(self) -> Risk {
   claim result >= @smoothed_risk and if @as_weighed_risk is some(risk) { result >= risk }
-  claim result == @smoothed_risk or result == @as_weighed_risk
+  claim if @runt_risk is some(risk) { result >= risk }
+  claim result == @smoothed_risk or result == @as_weighed_risk or result == @runt_risk
 
-  if @as_weighed_risk is some(risk) { max(@smoothed_risk, risk) } else { @smoothed_risk }
+  max(@smoothed_risk, max(@as_weighed_risk else 0, @runt_risk else 0))
 }
 
 // How the crop's true weights are spread over the grader's readings.

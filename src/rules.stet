@@ -17,10 +17,11 @@ pub spec fn estimate_for(size: TraySize, band: Band, answers: Answers) -> Estima
   answers.get((band, size.count, size.promised_grams))
 }
 
-// Neither estimate of the risk is over the limit.
+// No estimate of the risk is over the limit.
 pub spec fn is_within(estimate: Estimate, max_risk: RiskLimit) -> Bool {
   estimate.smoothed_risk <= max_risk
     and if estimate.as_weighed_risk is some(risk) { risk <= max_risk }
+    and if estimate.runt_risk is some(risk) { risk <= max_risk }
 }
 
 pub spec fn is_safe(size: TraySize, band: Band, policy: Policy, answers: Answers) -> Bool {

@@ -1,9 +1,11 @@
 // Sets a band's risk beside that of every tray that could be drawn from a sample with runts. The
 // model adds those up fruit by fruit, so it supposes nothing about the shape of a tray's weight.
 import random
-import ./crop { Crop, Estimate }
+import ./crop { Crop, Estimate, Risk }
 import ./orchard { chance_of_reading_in }
 import ./packhouse { one_of }
+import ./sample
+import ./weighings
 import ./weights { Band, FruitGrams }
 
 // The sample is in whole grams.
@@ -77,6 +79,75 @@ test "a band's risk counts the trays that its runts make light, with any heavy f
   trays = trial.trays()
   for percent in [0.1, 1.0, 5.0] {
     promised = promise_for(percent, trays)
-    expect F64(trial.estimate(promised).light_risk()) >= 100.0 * trays[..promised].sum()
+    found = trial.estimate(promised)
+    expect F64(found.light_risk()) >= 100.0 * trays[..promised].sum()
+
+    // Before it's rounded up, it errs high by less than another gram on the promise would add.
+    expect F64(found.runt_risk else 0) <= 100.0 * trays[..promised + 1].sum() + 0.01
   }
+}
+
+fn crop_of(weighed: Str, scale_error: F64 = 1.5) -> Crop {
+  Crop.fit(sample.parse(weighings.as_csv(weighed)).weights, scale_error)
+}
+
+fn runt_risk(weighed: Str, count: Int, promised: Int) -> Risk? {
+  crop_of(weighed).estimate(Band { from: 1, below: 1000 }, count, promised)?.runt_risk
+}
+
+// One fruit in 100 is a runt. So 9.562% of bags get at least one, 0.427% two and 0.011% three.
+test "runts among fruit that are all alike give the textbook answers" {
+  weighed = "120 ".repeat(99) + "60"
+  expect runt_risk(weighed, 10, 1170) == 9.57
+  expect runt_risk(weighed, 10, 1110) == 0.43
+  expect runt_risk(weighed, 10, 1050) == 0.02
+  expect runt_risk(weighed, 10, 1) == 0 and runt_risk(weighed, 10, Int.max_value()) == 100
+}
+
+// 8.731% of these bags get a runt and no heavy fruit.
+test "a giant makes up only for the runts in its own bag" {
+  expect runt_risk("120 ".repeat(98) + "60 900", 10, 1170) == 8.74
+}
+
+// These trays are light with more than 123 runts, as 1.089% of them are.
+test "the largest tray's runts are counted too" {
+  expect runt_risk("120 ".repeat(99) + "60", 10_000, 1_192_590) is some(risk)
+    and 1.09 <= risk < 1.15
+}
+
+test "a pack of fewer than 10 gets no third risk" {
+  count = each(1..=10)
+  expect (runt_risk(weighings.runty, count, 110 * count) is none) == (count < 10)
+}
+
+test "nor does a band that leaves the runts out" {
+  crop = crop_of(weighings.level(111, 129, 16) + "60 180")
+  for from in 66..130 {
+    expect crop.estimate(Band { from, below: 160 }, 10, 1145)?.runt_risk is none
+  }
+}
+
+test "an ordinary crop has no runts in a band of the usual width, even on a poor scale" {
+  crop = crop_of(each(weighings.broad_300, weighings.blended), each(0.0, 1.5, 6.0))
+  for from in 70..160 {
+    for width in [1, 5, 10] {
+      expect crop.estimate(Band { from, below: from + width }, 30, 30 * from)?.runt_risk is none
+    }
+  }
+
+  expect crop.estimate(Band { from: 50, below: 190 }, 10, 1000)?.runt_risk is none
+}
+
+// This is a known miss of the method. README.md warns of it with these figures.
+test "fruit that are too mild to be runts are left to the bell curve" {
+  level = List.filled_by(304, i => 111 + i % 19)
+  trial = Trial {
+    sample: level + List.filled(10, 94) + List.filled(10, 146),
+    scale_error: 1.5,
+    band: Band { from: 50, below: 190 },
+    count: 10,
+  }
+
+  expect trial.estimate(1138).light_risk() == 0.97
+  expect (100.0 * trial.trays()[..1138].sum()).to_fixed(1) == "1.1"
 }
