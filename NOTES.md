@@ -16,12 +16,15 @@
 7. Every size with fewer than 10 fruit to a pack is named in the report's warning, and no other size is.
 8. Every boundary that I'm given is a multiple of the step. So are those that rule 6 compares them with.
 9. The expected figures are those of the boundaries that I'm given.
+10. A name never moves a boundary, with or without contracts.
 
 ## Other rules
 - Sizes keep one order on the line: by promised weight for each fruit, or the nearest weight to that
   in the size's range, then by `from_g` and `below_g`. After that, the one that promises less for each
-  fruit goes first, then the fuller tray, then the cheaper. A name never moves a boundary.
-- Neither a contract nor the step ever changes that order.
+  fruit goes first, then the fuller tray. Neither a contract nor the step changes that.
+- Among sizes with the same count, promise and range, the larger minimum goes first, then the cheaper,
+  then the higher maximum, then the higher extra price, and only then the name. No maximum counts as the
+  highest, and no contract as a blank one. The minimums' cost and "gives way" use that same order.
 - Every size keeps its place in that order, even a catch-all pack that would earn more elsewhere.
 - A size is left out if none of its bands is safe, or if it adds no earnings in its place in the order.
   But one that would be packed with every minimum at 0 "gives way to the contracts", and that alone

@@ -100,8 +100,12 @@ billion, and a minimum can't be above its maximum. An extra price needs a maximu
 from 0 to the size's price.
 
 The boundaries then leave the fewest trays short, whatever that costs, and among those earn the most.
-No contract changes the risk limit, a range or the sizes' order. Fruit that could only make worthless
-trays may go to rejects.
+No contract changes the risk limit or a range. Fruit that could only make worthless trays may go to
+rejects.
+
+To sell one size to two buyers, give each a row in both files. Among sizes with the same count, promise
+and range, the larger minimum goes first, and so gets the lighter fruit (NOTES.md has the ties).
+Contracts change nothing else about the sizes' order.
 
 With `--contracts example/contracts.csv`, the example's boundaries move, and its report gains this:
 
@@ -117,8 +121,8 @@ After the report, it prints `kiwisize: trays short of the contracts: 14` on stan
 - Whole trays are the expected trays rounded down. Short and Extra count those below the minimum and
   above the maximum. Value still counts fractions of a tray, at the two prices.
 - Possible is the most whole trays that any safe, permitted band on the step could give that size alone.
-- The cost is how much more Value you'd get with every minimum at 0. A size that would be packed then,
-  but isn't now, is listed as one that "gives way to the contracts".
+- The cost is how much more Value you'd get with every minimum at 0, and the sizes in the same order.
+  A size that would be packed then, but isn't now, is listed as one that "gives way to the contracts".
 
 **The trays are expected, not guaranteed.** They're estimated from the sample, with no margin, so a
 real lot may fall short of a minimum that the report shows as met. To leave a margin, raise the minimum.
@@ -201,7 +205,8 @@ They take Python's estimates as given, so they say nothing of the true risk or t
   scale error. Its risk is the highest of them.
 - A size is uncertain exactly when too few sampled fruit lie in its band, or in its permitted range
   if it's left out.
-- A contract never changes the sizes' order, or anything that the sizes file says.
+- Contracts never add or lose a size, or change anything that the sizes file says. With or without
+  them, sizes that differ in count, promise or range are in an order that only those three decide.
 - A run that succeeds leaves no expected tray short, and prints its report and nothing else. What the
   other runs print, including those with trays short, is only tested.
 - The report ends with the warning about small packs if any size has fewer than 10 fruit to a pack.
@@ -234,8 +239,10 @@ surplus, Extra and the minimums' cost. Nor do the proofs rule out a crash, or go
   boundaries, on a few examples.
 - The report's text. On drawn jobs, every boundary, name, mark, figure and reason is read back from it,
   with and without contracts and a step. The minimums' cost is checked against fresh advice with each at 0.
-- Reading the files and the options, giving each contract to the right size, putting the sizes in an
-  order that their names can't change, telling names apart, and the exit codes.
+- That the sizes' order is the one in NOTES.md, and that a name never moves a boundary, on drawn sizes
+  and contracts that often tie.
+- Reading the files and the options, giving each contract to the right size, telling names apart, and
+  the exit codes.
 
 ## What's checked at run time
 Each input and each of Python's answers is checked to be in its range.

@@ -7,14 +7,18 @@ data Row { size: Name, min_trays: Trays?, max_trays: Trays?, extra_price: ExtraP
 
 Row is csv.Csv
 
-// Returns the `listed` sizes, each with its contract if the file has one for it.
+// Returns the `listed` sizes in their order on the line, each with its contract if it has one.
 pub fn parse(text: Str, listed: [TraySize]) -> List<TraySize> {
-  // A contract changes nothing else about a size, nor the sizes' order.
+  // A contract changes nothing else about a size, and no size is lost or added.
   claim if succeeds {
-    result.size == listed.size and every i in 0..listed.size {
-      result[i] == TraySize { ..listed[i], contract: result[i].contract }
-    }
+    is_permutation(
+      result.map(size => TraySize { ..size, contract: none }),
+      listed.map(size => TraySize { ..size, contract: none }),
+    )
   }
+
+  // Contracts only settle the order of sizes that share a place.
+  claim if succeeds { sizes.are_in_place(result) }
 
   prices = Map.of(listed, size => (Text(size.name), size.price))
   var contracts = Map<Text, Contract>()
@@ -32,7 +36,7 @@ pub fn parse(text: Str, listed: [TraySize]) -> List<TraySize> {
   }
 
   if contracts.is_empty() { fail Invalid { message: "no contracts are listed" } }
-  listed.map(size => TraySize { ..size, contract: contracts.get(size.name) })
+  sizes.in_line_order(listed.map(size => TraySize { ..size, contract: contracts.get(size.name) }))
 }
 
 fn Row.fault(self, price: sizes.Price) -> Str? {

@@ -211,11 +211,11 @@ fn expect_footnotes(report: Str, job: Job) {
 
   // What's proved of earnings holds for one order, so a report that pleads them has to give it.
   if section(report, "NOT RECOMMENDED").any(row => row[1].contains("earn")) {
-    order = sizes.parse(job.sizes_csv()).map(size => size.name).join(", ")
+    order = job.line().map(size => size.name).join(", ")
     notes += "From light to heavy, the sizes are kept in this order: {order}.\n"
   }
 
-  small = sizes.parse(job.sizes_csv()).filter(size => size.count <= 9).map(size => size.name)
+  small = job.line().filter(size => size.count <= 9).map(size => size.name)
   if not small.is_empty() {
     notes += "The risk is only rough for packs of fewer than 10 fruit, "
     notes += "so check-weigh these: {small.join(", ")}.\n"

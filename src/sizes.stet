@@ -55,13 +55,32 @@ pub fn parse(text: Str) -> List<TraySize> {
   }
 
   if sizes.is_empty() { fail Invalid { message: "no sizes are listed" } }
+  in_line_order(sizes)
+}
 
-  // A fuller tray evens out lighter fruit, so it goes first. A name only orders sizes whose terms
-  // are all the same, so it can't move a boundary.
-  sizes.sorted_by(size => {
-    range = (size.permitted.from, size.permitted.below)
-    (size.ideal_grams(), range, size.needed_grams(), -size.count, size.price, size.name[..])
-  })
+// A name only orders sizes whose terms and contracts are all the same, so it can't move a boundary.
+pub fn in_line_order(sizes: [TraySize]) -> List<TraySize> {
+  claim is_permutation(result, sizes)
+  claim are_in_place(result)
+
+  sizes.sorted_by(size => (size.place(), size.rank(), size.name[..]))
+}
+
+pub spec fn are_in_place(line: [TraySize]) -> Bool {
+  every i in 1..line.size { not (line[i].place() < line[i - 1].place()) }
+}
+
+// Only sizes with the same count, promise and range share a place. A fuller tray evens out lighter
+// fruit, so it goes first.
+fn TraySize.place(self) -> (F64, (Int, Int), F64, Int, Int) {
+  range = (Int(@permitted.from), Int(@permitted.below))
+  (@ideal_grams(), range, @needed_grams(), -@count, @promised_grams)
+}
+
+// Orders the sizes that share a place.
+fn TraySize.rank(self) -> (Int, Money, Int, Money) {
+  terms = @contract else Contract {}
+  (-terms.min_trays, @price, -(terms.max_trays else Int.max_value()), -terms.extra_price)
 }
 
 // The report's columns are two spaces apart, so a name with a wider gap could pass for a name and a
