@@ -355,6 +355,7 @@ test "contracts that can be met are, and their cost is shown" with scenarios {
       33      0  500          465      0      0      1037
       25    190    -          195      0      0       195  uncertain
       The minimums cost 208.92 in value.
+      Size 25 may fall short: its sampled fruit suggest 186 of the 190 trays owed.
 
       Light is the estimated share of light trays. The limit is 1.00%.
       An uncertain size has fewer than 30 sampled fruit. Weigh more before relying on it.
@@ -922,5 +923,64 @@ test "two buyers of one size are both served, whatever the second is called or p
       .replace("29523.88", "29511.23")
       .replace("220.82", "233.47")
     expect run_two_buyers("36-Europe", "9.5") == CommandResult { stdout: cheaper }
+  })
+}
+
+fn run_blend(min_trays: Int) -> CommandResult {
+  write_file("sample", weighings.as_csv(weighings.blended_1000))
+  write_file(
+    "contracts",
+    "size,min_trays,max_trays,extra_price,market\n36,{min_trays},,,\"Japan, by sea\"\n",
+  )
+  run_command("{files} --scale-error 1.5 --contracts contracts")
+}
+
+// This crop gives 165 trays of size 36.
+test "a minimum that's shown as filled is warned of if the sample wouldn't fill it" with scenarios {
+  with_tool(() => {
+    stdout = """
+      GRADER SETTINGS
+      Scale reading       Goes to
+      under 72 g          rejects
+      72 to under 86 g    size 42
+      86 to under 95 g    size 39
+      95 to under 107 g   size 36
+      107 to under 111 g  size 33
+      111 to under 128 g  size 30
+      128 to under 142 g  size 27
+      142 to under 156 g  size 25  uncertain
+      156 to under 162 g  rejects
+      162 to under 180 g  size 22  uncertain
+      180 g and over      rejects
+
+      EXPECTED FROM 100,000 FRUIT
+      Size     Fruit   Trays     Value  Surplus kg  g/tray  Light  Sampled
+      42       14.8%   352.6   2150.78        25.7      73  0.27%      165
+      39       11.2%   286.9   2352.34        18.0      63  0.14%      117
+      36        8.2%   228.5   2193.52        17.0      74  0.46%       57
+      33        3.8%   114.2   1187.26         6.8      59  0.01%       30
+      30       34.4%  1145.5  12600.41        74.7      65  0.74%      358
+      27       21.6%   798.6   9024.13        44.1      55  0.70%      226
+      25        3.6%   145.3   1642.12        13.8      95  0.01%       29  uncertain
+      22        0.0%     0.7      7.64         0.0      40  0.02%        0  uncertain
+      Packed   97.6%  3072.2  31158.21       200.0
+      Rejects   2.4%
+
+      CONTRACTS
+      Size  Min  Max  Whole trays  Short  Extra  Possible
+      36    200    -          228      0      0       250
+      The minimums cost 0.00 in value.
+      Size 36 may fall short: its sampled fruit suggest 158 of the 200 trays owed.
+
+      Light is the estimated share of light trays. The limit is 1.00%.
+      An uncertain size has fewer than 30 sampled fruit. Weigh more before relying on it.
+
+      """
+    expect run_blend(200) == CommandResult { stdout }
+
+    warning = "Size 36 may fall short: its sampled fruit suggest 158 of the 200 trays owed.\n"
+    expect run_blend(158)
+      == CommandResult { stdout: stdout.replace(warning, "").replace("36    200", "36    158") }
+    expect run_blend(159).stdout.contains(warning.replace("200", "159"))
   })
 }
