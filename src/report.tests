@@ -173,14 +173,14 @@ fn total_worth(job: Job, offered: [TraySize]) -> F64 {
   })
 }
 
-// Checks each contract's row and the cost of the minimums, and returns the total shortfall.
+// Checks each contract's row, the minimums' cost and the warnings, and returns the total shortfall.
 fn read_contracts(report: Str, job: Job, packed: [Packed]) -> Int {
   rows = section(report, "CONTRACTS")
   expect rows.is_empty() != job.has_contracts()
   if rows.is_empty() { return 0 }
 
   crop = Crop.fit(job.sample.weights, job.scale_error)
-  var all_short = 0
+  var all_short = 0, warnings = List<Row>()
   var expected: List<Row> = [["Size", "Min", "Max", "Whole trays", "Short", "Extra", "Possible"]]
   for size in job.line() {
     terms = size.contract else continue
@@ -192,11 +192,19 @@ fn read_contracts(report: Str, job: Job, packed: [Packed]) -> Int {
     row: Row = [size.name, "{terms.min_trays}", most]
     expected.push(row + figures + mark_for(job, band else size.permitted))
     all_short += short
+
+    sampled = sampled_in(job, band else size.permitted)
+    suggested = sampled * job.lot_fruit / job.sample.weights.size / size.count
+    if short == 0 and suggested < terms.min_trays {
+      trays = "{suggested} of the {terms.min_trays} trays owed"
+      warnings.push(["Size {size.name} may fall short: its sampled fruit suggest {trays}."])
+    }
   }
 
-  expect rows[..rows.size - 1] == expected
+  expect rows[..expected.size] == expected
+  expect rows[expected.size + 1..] == warnings
   cost = total_worth(job, job.line_without_minimums()) - total_worth(job, job.line())
-  shown = rows[rows.size - 1][0].trim_prefix("The minimums cost ").trim_suffix(" in value.")
+  shown = rows[expected.size][0].trim_prefix("The minimums cost ").trim_suffix(" in value.")
   expect shows(shown, cost, 2) and not shown.starts_with("-")
   all_short
 }
@@ -269,6 +277,18 @@ test "with contracts, so do their rows, their cost and the shortfall" (seed: u64
 test "with a step, so do boundaries that are multiples of it" (seed: u64) with scenarios {
   set_time_limit(120s)
   job = Job.draw_with_step(seed)
+  expect_true_report(job, job)
+}
+
+// Drawn minimums seldom lie between the trays that are expected and those that the sample suggests.
+test "with minimums that are only just filled, so do the warnings" (seed: u64) with scenarios {
+  set_time_limit(120s)
+  var job = Job.draw(seed)
+  free = advice.advise(job.sample, job.scale_error, job.line(), job.policy, job.lot_fruit)
+  job.sizes = free.sizes.map(each => {
+    TraySize { ..each.size, contract: Contract { min_trays: each.whole_trays } }
+  })
+
   expect_true_report(job, job)
 }
 
