@@ -17,6 +17,7 @@
 8. Every boundary that I'm given is a multiple of the step. So are those that rule 6 compares them with.
 9. The expected figures are those of the boundaries that I'm given.
 10. A name never moves a boundary, with or without contracts.
+11. I'm warned of exactly the filled minimums that the sampled fruit wouldn't fill.
 
 ## Other rules
 - Sizes keep one order on the line: by promised weight for each fruit, or the nearest weight to that

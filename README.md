@@ -127,6 +127,13 @@ After the report, it prints `kiwisize: trays short of the contracts: 14` on stan
 **The trays are expected, not guaranteed.** They're estimated from the sample, with no margin, so a
 real lot may fall short of a minimum that the report shows as met. To leave a margin, raise the minimum.
 
+If a size shows none short, but its sampled fruit wouldn't fill its minimum, a line after the cost says so:
+
+    Size 36 may fall short: its sampled fruit suggest 158 of the 200 trays owed.
+
+That's its Sampled figure times `--fruit`, divided by the whole sample's fruit and by its count, and
+rounded down. These lines are in the sizes' order, and change no boundary, mark or exit code.
+
 ## How far to trust the estimates
 src/crop.py uses `statistics.NormalDist` to estimate each band's risk twice, or three times if it has runts.
 1. **Smoothed.** Each sampled fruit is spread over the weights near it, and moved a little toward the
@@ -193,6 +200,16 @@ Each row that falls well short is a small pack, or has few enough fruit in its b
 uncertain. On a crop with one peak, one outlier among 20 to 100 fruit does little harm: shares were
 within 15%, and the estimated risk was 1 to 2 times the true one.
 
+**A blended crop's tray counts can be far out,** since smoothing moves fruit from the peaks into the
+valley between them. For the blend above, these are the worst misses of the 10 g bands from 70 to 150 g.
+Only a size with a minimum is warned of, so for the others, compare Fruit with Sampled.
+
+| Sampled | Too many trays, in the valley | Too few, on the lighter peak |
+|-:|-:|-:|
+| 300 | 60% | 17% |
+| 1,000 | 39% | 11% |
+| 3,000 | 26% | 8% |
+
 ## What's proved
 The proofs are about what the program decides, from your options and your files as it has read them.
 They take Python's estimates as given, so they say nothing of the true risk or the true tray counts.
@@ -205,6 +222,8 @@ They take Python's estimates as given, so they say nothing of the true risk or t
   scale error. Its risk is the highest of them.
 - A size is uncertain exactly when too few sampled fruit lie in its band, or in its permitted range
   if it's left out.
+- A size is picked for the "may fall short" warning exactly when its minimum is shown as filled, but its
+  sampled fruit wouldn't fill it. The trays that they suggest are as "Packing to contracts" says.
 - Contracts never add or lose a size, or change anything that the sizes file says. With or without
   them, sizes that differ in count, promise or range are in an order that only those three decide.
 - A run that succeeds leaves no expected tray short, and prints its report and nothing else. What the
@@ -225,20 +244,22 @@ bands that are on the step, and that are expected to take at least one fruit in 
   bands does. Any other size that's left out does have a safe band.
 
 **Getting those decisions into the report is only tested.** That includes passing the chosen bands on
-to GRADER SETTINGS, printing each boundary, name and mark, and working out Fruit, Trays, Value, the
-surplus, Extra and the minimums' cost. Nor do the proofs rule out a crash, or good input being refused.
+to GRADER SETTINGS, printing each boundary, name, mark and "may fall short" line, and working out Fruit,
+Trays, Value, the surplus, Extra and the minimums' cost. Nor do the proofs rule out a crash, or good input
+being refused.
 
 ## What's only tested
 - Python's estimates, against textbook values and against packed trays of 1 to 42 fruit, in bands
-  all through five crops, and with outliers in small samples. The last table's rows are among the
-  tests. So is its giving one question the same answer.
+  all through five crops, and with outliers in small samples. The last two tables' rows are among
+  the tests. So is its giving one question the same answer.
 - The estimate as weighed, and when it counts, against a slow model.
 - The estimate with runts, against an exact sum of every tray, on drawn crops with runts and heavy
   fruit. Which packs and bands get it is tried on examples.
 - That ties go to the least giveaway, against a plain model on drawn jobs, and then to the higher
   boundaries, on a few examples.
-- The report's text. On drawn jobs, every boundary, name, mark, figure and reason is read back from it,
-  with and without contracts and a step. The minimums' cost is checked against fresh advice with each at 0.
+- The report's text. On drawn jobs, every boundary, name, mark, figure, reason and warning is read back
+  from it, with and without contracts and a step. The minimums' cost is checked against fresh advice
+  with each at 0.
 - That the sizes' order is the one in NOTES.md, and that a name never moves a boundary, on drawn sizes
   and contracts that often tie.
 - Reading the files and the options, giving each contract to the right size, telling names apart, and

@@ -177,3 +177,25 @@ test light_trays {
   :blended, 300, [], 25, 3659, Band { from: 145, below: 155 }      => "0.5 0.8"
   :blended, 100, [1000.0], 36, 3550, Band { from: 95, below: 105 } => "16.7 16.0"
 }
+
+// Returns the most percent by which a 10 g band's trays are overstated, and understated.
+fn blend_tray_misses(sampled: Int) -> Text {
+  fruit = harvest(:blended)
+  var over = 0.0, under = 0.0
+  for from in 70..=140 by 5 {
+    band = Band { from, below: from + 10 }
+    found = estimate(even_sample(fruit, sampled), band, 1, 1)
+    miss = 100.0 * (F64(found.share) / F64(whole_crop) / pack(fruit, band, 1).share - 1.0)
+    over = max(over, miss)
+    under = max(under, -miss)
+  }
+
+  "{over.to_fixed(0)} {under.to_fixed(0)}"
+}
+
+test "a blend's tray counts are as far out as README.md warns" {
+  set_time_limit(120s)
+  expect blend_tray_misses(300) == "60 17"
+  expect blend_tray_misses(1000) == "39 11"
+  expect blend_tray_misses(3000) == "26 8"
+}

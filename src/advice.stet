@@ -36,10 +36,15 @@ pub data SizeAdvice {
   whole_trays: WholeTrays,
   possible_trays: WholeTrays,  // the most whole trays that any safe band would give
   sampled: Size,
+  sampled_trays: WholeTrays,  // what the lot would give if it were just like the sample
   is_uncertain: Bool,
 }
 
 pub fn SizeAdvice.shortfall(self) -> Trays { max(@size.owed() - @whole_trays, 0) }
+
+pub fn SizeAdvice.may_fall_short(self) -> Bool {
+  @shortfall() == 0 and @sampled_trays < @size.owed()
+}
 
 pub type Advice {
   pub readonly policy: Policy,
@@ -111,6 +116,16 @@ pub fn advise(
     band = if advised.verdict is :pack(chosen, _) { chosen } else { advised.size.permitted }
     advised.sampled == sample.weights.count(grams => F64(band.from) <= grams < F64(band.below))
       and advised.is_uncertain == (advised.sampled < policy.min_sampled)
+  }
+
+  // A size may fall short exactly when its minimum is shown as filled, but a lot that's just like
+  // the sample would have too few fruit for it.
+  claim every advised in result.sizes {
+    (owed, count) = (advised.size.owed(), advised.size.count)
+    advised.sampled_trays == advised.sampled * lot / (sample.weights.size * count)
+      and advised.may_fall_short()
+        == (advised.whole_trays >= owed
+          and advised.sampled * lot < owed * (sample.weights.size * count))
   }
 
   // The only crop is this sample's, on this scale.
@@ -353,6 +368,7 @@ fn size_advice(
     whole_trays: if pick is some(chosen) { whole_trays(size, chosen.estimate, lot) } else { 0 },
     possible_trays: most_trays(size, offers, lot),
     sampled,
+    sampled_trays: Int(i128(sampled) * lot / (i128(sample.weights.size) * size.count)),
     is_uncertain: sampled < policy.min_sampled,
   }
 }

@@ -133,7 +133,18 @@ fn contracts(advice: Advice) -> Text {
   }
 
   cost = cost_of_minimums(advice).to_fixed(2)
-  "CONTRACTS\n{figures_table(rows)}The minimums cost {cost} in value.\n"
+  "CONTRACTS\n{figures_table(rows)}The minimums cost {cost} in value.\n{shortfall_warnings(advice)}"
+}
+
+fn shortfall_warnings(advice: Advice) -> Text {
+  var text = ""
+  for advised in advice.sizes {
+    if not advised.may_fall_short() { continue }
+    text += "Size {advised.size.name} may fall short: its sampled fruit suggest "
+    text += "{advised.sampled_trays} of the {advised.size.owed()} trays owed.\n"
+  }
+
+  text
 }
 
 fn cost_of_minimums(advice: Advice) -> F64 {
