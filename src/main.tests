@@ -309,6 +309,32 @@ test "an option that's missing or out of range is refused" with scenarios {
   })
 }
 
+test "an option that's given twice is refused, even with the same value" with scenarios {
+  with_tool(() => {
+    write_file("contracts", "size,min_trays,max_trays,extra_price\n27,300,,\n")
+    write_file("more", "size,min_trays,max_trays,extra_price\n36,100,,\n")
+    expect run_command("{files} --scale-error 1.5 --contracts contracts --contracts more")
+      == refused("--contracts was given twice (see --help)")
+
+    options = [
+      ("--sample", "sample"),
+      ("--sizes", "sizes"),
+      ("--scale-error", "1.5"),
+      ("--max-risk", "1"),
+      ("--min-sampled", "30"),
+      ("--fruit", "100000"),
+      ("--contracts", "contracts"),
+      ("--step", "1"),
+    ]
+    once = options.map(((name, value)) => "{name} {value}").join(" ")
+    for (name, value) in options {
+      for again in ["{name} {value}", "{name}={value}"] {
+        expect run_command("{once} {again}") == refused("{name} was given twice (see --help)")
+      }
+    }
+  })
+}
+
 const middle_sizes = "36,36,3550,88,108,9.6\n33,33,3550,97,118,10.4\n30,30,3550,107,130,11.0\n"
 
 fn run_contracts(sizes_csv: Str, terms: Str, options: Str = "") -> CommandResult {
