@@ -63,6 +63,8 @@ sizes in their order on the line. That changes no boundary, mark or exit code.
 | `--contracts FILE` | CSV with a row for any of the sizes, in any order (see below) |
 | `--step GRAMS` | Every boundary is a multiple of this whole number, from 1 to 100 (1) |
 
+An option that's given twice is refused, even with the same value.
+
 A size has a name (`size`), the fruit in a tray (`count`), the tray's minimum weight (`promised_g`),
 its permitted scale readings (at least `from_g`, and less than `below_g`) and the tray's `price`.
 Let neighbouring ranges overlap, since that's the room in which a boundary can move.

@@ -107,7 +107,7 @@ fn run(options: Options) {
 }
 
 fn main() -> u8 {
-  options = cli.read<Options>("kiwisize") catch e { return cli.report(e) }
+  options = cli.read<Options>("kiwisize", reject_repeats: true) catch e { return cli.report(e) }
   run(options) catch failure {
     return io.report(failure.exit_code, "kiwisize: {system.unquoted_line(failure.message)}")
   }
