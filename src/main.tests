@@ -602,6 +602,27 @@ test "a contracts file that can't be used is named" with scenarios {
   })
 }
 
+test "ditto marks in a spare column are refused, in each of the three files" with scenarios {
+  (file, text) = each(
+    (
+      "contracts",
+      "size,min_trays,max_trays,extra_price,market\n36,10,,,Japan\n33,10,,,\"\n27,300,,,\"\n",
+    ),
+    ("sample", "weight_g,bin\n100,A\n101,\"\n102,\"\n"),
+    (
+      "sizes",
+      "size,count,promised_g,from_g,below_g,price,box\n36,36,3550,88,108,9.6,flat\n33,33,3550,97,118,10.4,\"\n27,27,3550,119,142,11.3,\"\n",
+    ),
+  )
+
+  with_tool(() => {
+    write_file("contracts", "size,min_trays,max_trays,extra_price\n36,10,,\n")
+    write_file(file, text)
+    expect run_command("{files} --scale-error 1.5 --contracts contracts")
+      == refused("{file}: an unused cell has a line break, perhaps from a ditto mark, on line 3")
+  })
+}
+
 const example_contracts: Str = embed "../example/contracts.csv"
 
 test "the example's contracts give the section in README.md" with scenarios {
