@@ -3,6 +3,8 @@
 ## Open questions
 - You didn't say how light a runt is. I took it to be at least a tenth, and nearly four deviations, below
   its band's median (README.md has the rule). Milder ones keep the risk that they had. Is that right?
+- A line break in a spare column's heading is still accepted, as one in a size's name is. So a stray `"`
+  in either can still hide the rows up to the next one. Should those be refused too?
 
 ## Rules that must always hold
 1. My boundaries are whole grams, and each is higher than the one before.

@@ -65,6 +65,9 @@ sizes in their order on the line. That changes no boundary, mark or exit code.
 
 An option that's given twice is refused, even with the same value.
 
+The files may have other columns, which aren't used. But a row with a line break inside an unused cell is
+refused, since ditto marks (`"`) make one and hide the rows between them. Quoted commas are fine.
+
 A size has a name (`size`), the fruit in a tray (`count`), the tray's minimum weight (`promised_g`),
 its permitted scale readings (at least `from_g`, and less than `below_g`) and the tray's `price`.
 Let neighbouring ranges overlap, since that's the room in which a boundary can move.
