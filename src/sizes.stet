@@ -39,6 +39,8 @@ Row is csv.Csv
 
 // Returns the sizes from the lightest fruit to the heaviest, whatever the order of the rows.
 pub fn parse(text: Str) -> List<TraySize> {
+  claim if succeeds { are_in_place(result) }
+
   var sizes = List<TraySize>(), names = Set<Text>()
   for row in sheet.rows<Row>(text) {
     name = printed_name(row.size)
