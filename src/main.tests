@@ -88,7 +88,7 @@ test "a size that only the sizes' order keeps out isn't called worthless" with s
 // From 85 g, 4.5% of these trays are light when they're packed.
 test "a blended crop's band starts above the fruit that would make its trays light" with scenarios {
   with_tool(() => {
-    write_file("sample", weighings.as_csv(weighings.blended))
+    write_file("sample", weighings.as_csv(weighings.blended_300))
     write_file("sizes", "{header}39,39,3450,85,95,8.2\n")
     expected = """
       GRADER SETTINGS
@@ -112,7 +112,7 @@ test "a blended crop's band starts above the fruit that would make its trays lig
 
 test "the higher risk is the one shown, whatever --min-sampled is" with scenarios {
   with_tool(() => {
-    write_file("sample", weighings.as_csv(weighings.blended))
+    write_file("sample", weighings.as_csv(weighings.blended_300))
     write_file("sizes", "{header}39,39,3450,85,95,8.2\n")
     outcome = run_command("{files} --scale-error 1.5 --max-risk 5 --min-sampled 0")
     expected = """
@@ -137,7 +137,7 @@ test "the higher risk is the one shown, whatever --min-sampled is" with scenario
 
 test "a blended crop gives its report for the example's sizes" with scenarios {
   with_tool(() => {
-    write_file("sample", weighings.as_csv(weighings.blended))
+    write_file("sample", weighings.as_csv(weighings.blended_300))
     expected = """
       GRADER SETTINGS
       Scale reading       Goes to
@@ -228,7 +228,7 @@ test "far from every sampled weight, the smoothed estimate stands alone" with sc
 // When they're packed, 1.2% of these punnets are light.
 test "a small pack's report warns that its risk is rough" with scenarios {
   with_tool(() => {
-    write_file("sample", weighings.as_csv(weighings.runty))
+    write_file("sample", weighings.as_csv(weighings.runty_300))
     write_file("sizes", "{header}punnet,4,433,50,140,2\n")
     expected = """
       GRADER SETTINGS
@@ -255,7 +255,7 @@ test "the last note names each small pack in line order, packed or not" with sce
   with_tool(() => {
     rows =
       "jumbo,1,300,300,320,1\nten,10,1100,108,130,4\nnine,9,850,90,110,3\npair,2,180,98,104,0.1\n"
-    write_file("sample", weighings.as_csv(weighings.broad))
+    write_file("sample", weighings.as_csv(weighings.broad_100))
     write_file("sizes", header + rows)
     expected = """
       GRADER SETTINGS

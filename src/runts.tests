@@ -117,7 +117,7 @@ test "the largest tray's runts are counted too" {
 
 test "a pack of fewer than 10 gets no third risk" {
   count = each(1..=10)
-  expect (runt_risk(weighings.runty, count, 110 * count) is none) == (count < 10)
+  expect (runt_risk(weighings.runty_300, count, 110 * count) is none) == (count < 10)
 }
 
 test "nor does a band that leaves the runts out" {
@@ -128,7 +128,7 @@ test "nor does a band that leaves the runts out" {
 }
 
 test "an ordinary crop has no runts in a band of the usual width, even on a poor scale" {
-  crop = crop_of(each(weighings.broad_300, weighings.blended), each(0.0, 1.5, 6.0))
+  crop = crop_of(each(weighings.broad_300, weighings.blended_300), each(0.0, 1.5, 6.0))
   for from in 70..160 {
     for width in [1, 5, 10] {
       expect crop.estimate(Band { from, below: from + width }, 30, 30 * from)?.runt_risk is none

@@ -1,10 +1,10 @@
-// Samples for the tests, each spread evenly through its crop.
+// Samples for the tests, each spread evenly through its crop. A name ends in its number of fruit.
 
 // Turns weights that are separated by spaces into a sample's file.
 pub fn as_csv(weights: Str) -> Text { "weight_g\n" + weights.words().list().join("\n") + "\n" }
 
 // 300 fruit, of which two thirds are 125 ± 10 g and one third 85 ± 8 g.
-pub const blended = """
+pub const blended_300 = """
   64.4 67.6 69.3 70.5 71.4 72.2 72.9 73.5 74.0 74.5 75.0 75.4 75.8 76.2 76.5 76.9 77.2 77.5 77.8
   78.1 78.4 78.7 79.0 79.2 79.5 79.7 80.0 80.2 80.5 80.7 80.9 81.1 81.4 81.6 81.8 82.0 82.2 82.5
   82.7 82.9 83.1 83.3 83.5 83.7 83.9 84.1 84.3 84.5 84.7 84.9 85.1 85.3 85.5 85.7 85.9 86.1 86.3
@@ -90,7 +90,7 @@ pub const blended_1000 = """
   """
 
 // 300 fruit of 120 ± 5 g, with 2% near 70 g.
-pub const runty = """
+pub const runty_300 = """
   63.1 66.6 68.9 71.1 73.4 76.9 105.4 107.2 108.1 108.7 109.2 109.6 109.9 110.2 110.5 110.8 111.0
   111.2 111.4 111.6 111.7 111.9 112.1 112.2 112.3 112.5 112.6 112.7 112.9 113.0 113.1 113.2 113.3
   113.4 113.5 113.6 113.7 113.8 113.9 114.0 114.1 114.1 114.2 114.3 114.4 114.5 114.5 114.6 114.7
@@ -113,7 +113,7 @@ pub const runty = """
   """
 
 // 100 fruit of 110 ± 18 g.
-pub const broad = """
+pub const broad_100 = """
   63.6 70.9 74.7 77.4 79.5 81.2 82.7 84.1 85.3 86.4 87.4 88.4 89.3 90.1 91.0 91.7 92.5 93.2 93.9
   94.5 95.2 95.8 96.4 97.0 97.6 98.1 98.7 99.2 99.8 100.3 100.8 101.3 101.8 102.3 102.8 103.3 103.8
   104.3 104.7 105.2 105.7 106.1 106.6 107.1 107.5 108.0 108.4 108.9 109.3 109.8 110.2 110.7 111.1
