@@ -223,10 +223,10 @@ fn score(size: TraySize, estimate: Estimate, lot: Int) -> (i128, i128, F64) {
 }
 
 // Works down from the heaviest size. best[floor] is the best score from the readings above `floor`.
-fn best_score(job: Job, offered: [TraySize]) -> (i128, i128, F64) {
+fn best_score(job: Job) -> (i128, i128, F64) {
   crop = Crop.fit(job.sample.weights, job.scale_error)
   var best = List.filled(1001, (i128(0), i128(0), 0.0))
-  for size in reverse offered {
+  for size in reverse job.line() {
     heavier = copy best
     for from in size.permitted.from..size.permitted.below {
       for below in from + 1..=size.permitted.below {
@@ -247,9 +247,7 @@ fn best_score(job: Job, offered: [TraySize]) -> (i128, i128, F64) {
 }
 
 fn expect_best_score(job: Job) {
-  offered = job.line()
-  advised = advise(job.sample, job.scale_error, offered, job.policy, job.lot_fruit)
-  scores = advised.sizes.filter_map(each => {
+  scores = job.advice().sizes.filter_map(each => {
     if each.verdict is :pack(_, estimate) {
       some(score(each.size, estimate, job.lot_fruit))
     } else {
@@ -257,12 +255,12 @@ fn expect_best_score(job: Job) {
     }
   })
 
-  (most_filled, most_earned, most_kept) = best_score(job, offered)
+  (most_filled, most_earned, most_kept) = best_score(job)
   expect scores.sum(each => each.0) == most_filled
   expect scores.sum(each => each.1) == most_earned
 
   // Each size's giveaway is rounded down, by under a milligram in a billion fruit.
-  expect (scores.sum(each => each.2) - most_kept).abs() < F64(offered.size)
+  expect (scores.sum(each => each.2) - most_kept).abs() < F64(job.sizes.size)
 }
 
 test "on whole jobs, the advice earns the most, and then gives away the least" (seed: u64) {
@@ -283,8 +281,6 @@ test "with a step, no other boundaries that are on it do better" (seed: u64) {
 test "the verdicts without the minimums are those of a run with each at 0" (seed: u64) {
   set_time_limit(120s)
   job = Job.draw_with_contracts(seed)
-  freed = job.line_without_minimums()
-  bound = advise(job.sample, job.scale_error, job.line(), job.policy, job.lot_fruit)
-  free = advise(job.sample, job.scale_error, freed, job.policy, job.lot_fruit)
-  expect bound.sizes.map(each => each.without_minimums) == free.sizes.map(each => each.verdict)
+  expect job.advice().sizes.map(each => each.without_minimums)
+    == job.advice_without_minimums().sizes.map(each => each.verdict)
 }

@@ -44,11 +44,10 @@ fn job_for(usual: [Buyer], others: [(Pack, Buyer)], name_of: fn(Int) -> Int) -> 
 
 // Each size's terms and band, in their order on the line. No contract counts as a blank one.
 fn nameless_bands(job: Job) -> List<(TraySize, Band?)> {
-  advice.advise(job.sample, job.scale_error, job.line(), job.policy, job.lot_fruit).sizes
-    .map(each => {
-      contract = each.size.contract else Contract {}
-      (TraySize { ..each.size, name: "any", contract }, each.verdict.band())
-    })
+  job.advice().sizes.map(each => {
+    contract = each.size.contract else Contract {}
+    (TraySize { ..each.size, name: "any", contract }, each.verdict.band())
+  })
 }
 
 test "a name never moves a boundary, with or without contracts" (

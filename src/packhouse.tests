@@ -1,6 +1,6 @@
 // Made-up jobs for the tests: all that a packhouse gives the command.
 import random
-import ./advice { Policy, RiskLimit }
+import ./advice { Advice, Policy, RiskLimit }
 import ./contracts
 import ./crop { ScaleError }
 import ./orchard { Orchard }
@@ -95,10 +95,17 @@ pub fn Job.line(self) -> List<TraySize> {
   if @has_contracts() { contracts.parse(@contracts_csv(), listed) } else { listed }
 }
 
-pub fn Job.line_without_minimums(self) -> List<TraySize> {
-  @line().map(size => {
+pub fn Job.advice(self) -> Advice { @advice_for(@line()) }
+
+// Sets every minimum to 0, and leaves the sizes in the order that the minimums gave them.
+pub fn Job.advice_without_minimums(self) -> Advice {
+  @advice_for(@line().map(size => {
     TraySize { ..size, contract: size.contract.map(terms => Contract { ..terms, min_trays: 0 }) }
-  })
+  }))
+}
+
+fn Job.advice_for(self, line: [TraySize]) -> Advice {
+  advice.advise(@sample, @scale_error, line, @policy, @lot_fruit)
 }
 
 pub fn Job.sample_csv(self) -> Text {

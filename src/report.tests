@@ -1,6 +1,6 @@
 // The packhouse acts on the printed text, so these tests run main and read its report back.
 import server/scenarios { CommandResult, run_command }
-import ./advice { Policy }
+import ./advice { Advice, Policy }
 import ./crop { Crop }
 import ./main
 import ./packhouse { Job }
@@ -86,12 +86,11 @@ fn worth(size: TraySize, trays: F64) -> F64 {
 }
 
 // Asks Python afresh about the printed boundaries, and works each figure out from its answers.
-fn expect_packout(report: Str, job: Job, packed: [Packed]) {
+fn expect_packout(report: Str, job: Job, crop: Crop, packed: [Packed]) {
   rows = section(report, "EXPECTED FROM {job.lot_fruit.with_commas()} FRUIT")
   expect rows.size == packed.size + 3
   expect rows[0] == ["Size", "Fruit", "Trays", "Value", "Surplus kg", "g/tray", "Light", "Sampled"]
 
-  crop = Crop.fit(job.sample.weights, job.scale_error)
   var all_share = 0.0, all_trays = 0.0, all_value = 0.0, all_kg = 0.0
   for i, Packed { size, band } in packed {
     estimate = crop.estimate(band, size.count, size.promised_grams) else panic("it has no fruit")
@@ -121,12 +120,9 @@ fn expect_packout(report: Str, job: Job, packed: [Packed]) {
 }
 
 // The printed bands and reasons are the ones that the claims on `advise` are about.
-fn expect_verdicts(report: Str, job: Job, packed: [Packed]) {
+fn expect_verdicts(report: Str, job: Job, advice: Advice, packed: [Packed]) {
   var to_pack = List<Packed>(), left_out = List<Row>()
-  offered = job.line()
-  for advised in advice.advise(
-    job.sample, job.scale_error, offered, job.policy, job.lot_fruit,
-  ).sizes {
+  for advised in advice.sizes {
     why: Text = match advised.verdict {
       :pack(band, _) => {
         to_pack.push(Packed { size: advised.size, band })
@@ -166,20 +162,19 @@ fn possible_trays(crop: Crop, job: Job, size: TraySize) -> Int {
   most
 }
 
-fn total_worth(job: Job, offered: [TraySize]) -> F64 {
-  advice.advise(job.sample, job.scale_error, offered, job.policy, job.lot_fruit).sizes.sum(each => {
+fn total_worth(job: Job, advice: Advice) -> F64 {
+  advice.sizes.sum(each => {
     :pack(_, estimate) = each.verdict else return 0.0
     worth(each.size, F64(estimate.share) / 1e9 * F64(job.lot_fruit) / F64(each.size.count))
   })
 }
 
 // Checks each contract's row, the minimums' cost and the warnings, and returns the total shortfall.
-fn read_contracts(report: Str, job: Job, packed: [Packed]) -> Int {
+fn read_contracts(report: Str, job: Job, crop: Crop, advice: Advice, packed: [Packed]) -> Int {
   rows = section(report, "CONTRACTS")
   expect rows.is_empty() != job.has_contracts()
   if rows.is_empty() { return 0 }
 
-  crop = Crop.fit(job.sample.weights, job.scale_error)
   var all_short = 0, warnings = List<Row>()
   var expected: List<Row> = [["Size", "Min", "Max", "Whole trays", "Short", "Extra", "Possible"]]
   for size in job.line() {
@@ -203,7 +198,7 @@ fn read_contracts(report: Str, job: Job, packed: [Packed]) -> Int {
 
   expect rows[..expected.size] == expected
   expect rows[expected.size + 1..] == warnings
-  cost = total_worth(job, job.line_without_minimums()) - total_worth(job, job.line())
+  cost = total_worth(job, job.advice_without_minimums()) - total_worth(job, advice)
   shown = rows[expected.size][0].trim_prefix("The minimums cost ").trim_suffix(" in value.")
   expect shows(shown, cost, 2) and not shown.starts_with("-")
   all_short
@@ -250,11 +245,12 @@ fn run_job(job: Job) -> CommandResult {
 fn expect_true_report(typed: Job, job: Job) {
   scenarios.run(main.main, autostart: false, () => {
     outcome = run_job(typed)
+    (crop, advice) = (Crop.fit(job.sample.weights, job.scale_error), job.advice())
     packed = read_settings(outcome.stdout, job)
-    expect_packout(outcome.stdout, job, packed)
-    expect_verdicts(outcome.stdout, job, packed)
+    expect_packout(outcome.stdout, job, crop, packed)
+    expect_verdicts(outcome.stdout, job, advice, packed)
     expect_footnotes(outcome.stdout, job)
-    short = read_contracts(outcome.stdout, job, packed)
+    short = read_contracts(outcome.stdout, job, crop, advice, packed)
     expect outcome.exit_code == if packed.is_empty() { 1 } else if short > 0 { 4 } else { 0 }
     if outcome.exit_code == 4 {
       expect outcome.stderr == "kiwisize: trays short of the contracts: {short}\n"
@@ -284,8 +280,7 @@ test "with a step, so do boundaries that are multiples of it" (seed: u64) with s
 test "with minimums that are only just filled, so do the warnings" (seed: u64) with scenarios {
   set_time_limit(120s)
   var job = Job.draw(seed)
-  free = advice.advise(job.sample, job.scale_error, job.line(), job.policy, job.lot_fruit)
-  job.sizes = free.sizes.map(each => {
+  job.sizes = job.advice().sizes.map(each => {
     TraySize { ..each.size, contract: Contract { min_trays: each.whole_trays } }
   })
 
