@@ -1,5 +1,5 @@
 import ./contracts
-import ./packhouse { Job }
+import ./packhouse { Job, contracts_file, sizes_file }
 import ./sizes { Contract }
 
 const usual = Policy { max_risk: 1, min_sampled: 30 }
@@ -9,9 +9,7 @@ fn flat_sample() -> Sample {
   Sample { weights: List.filled_by(240, i => 70.0 + (F64(i) + 0.5) / 3.0) }
 }
 
-fn read_sizes(rows: Str) -> List<TraySize> {
-  sizes.parse("size,count,promised_g,from_g,below_g,price\n{rows}")
-}
+fn read_sizes(rows: Str) -> List<TraySize> { sizes.parse(sizes_file(rows)) }
 
 fn advice_for(rows: Str, policy: Policy = usual) -> List<SizeAdvice> {
   advise(flat_sample(), 1.0, read_sizes(rows), policy, 100_000).sizes
@@ -113,7 +111,7 @@ test "the step isn't blamed for a range that has no fruit" {
 
 // By default, the lot has about 1,000 fruit in each gram.
 fn contracted(rows: Str, terms: Str, lot: LotFruit = 76_000) -> List<SizeAdvice> {
-  offered = contracts.parse("size,min_trays,max_trays,extra_price\n{terms}", read_sizes(rows))
+  offered = contracts.parse(contracts_file(terms), read_sizes(rows))
   advise(flat_sample(), 1.0, offered, usual, lot).sizes
 }
 

@@ -1,14 +1,16 @@
-const header = "size,min_trays,max_trays,extra_price\n"
+import ./packhouse { contracts_file, contracts_heading, sizes_file }
 
 fn listed() -> List<TraySize> {
   rows = "a,36,3550,88,108,9.6\ngros é,33,3550,97,118,10.4\nc,30,3550,107,130,11\n"
-  sizes.parse("size,count,promised_g,from_g,below_g,price\n{rows}")
+  sizes.parse(sizes_file(rows))
 }
 
-fn terms(rows: Str) -> List<Contract?> { parse(header + rows, listed()).map(size => size.contract) }
+fn terms(rows: Str) -> List<Contract?> {
+  parse(contracts_file(rows), listed()).map(size => size.contract)
+}
 
-fn refusal(rows: Str, columns: Str = header) -> Text {
-  _ = parse(columns + rows, listed()) catch e { return e.message }
+fn refusal(rows: Str, heading: Str = contracts_heading) -> Text {
+  _ = parse("{heading}\n{rows}", listed()) catch e { return e.message }
   "accepted"
 }
 
@@ -34,7 +36,7 @@ test "terms on their limits are accepted" {
 
 test "each column is needed, even if it would be blank" {
   column = each("size", "min_trays", "max_trays", "extra_price")
-  expect refusal("a,,,\n", header.replace(column, "other")).contains(column)
+  expect refusal("a,,,\n", contracts_heading.replace(column, "other")).contains(column)
 }
 
 test "trays are a whole number from 0 to a billion" {

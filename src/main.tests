@@ -1,5 +1,6 @@
 // These tests run the real main, and the real Python, on a simulated machine.
 import server/scenarios { CommandResult, run_command, write_file }
+import ./packhouse { contracts_file, contracts_heading, sample_file, sizes_file, sizes_heading }
 import ./weighings
 
 const example_sample: Str = embed "../example/sample.csv"
@@ -7,7 +8,6 @@ const example_sizes: Str = embed "../example/sizes.csv"
 const example_report: Str = embed "../example/report.txt"
 
 const files = "--sample sample --sizes sizes"
-const header = "size,count,promised_g,from_g,below_g,price\n"
 
 fn with_tool(scene: fn()) {
   scenarios.run(
@@ -32,7 +32,10 @@ test "the example gives its report" with scenarios {
 test "a uniform crop gives the figures worked out by hand" with scenarios {
   with_tool(() => {
     write_file("sample", "weight_g\n100\n100\n100\n")
-    write_file("sizes", "{header}L,20,3550,170,200,9\nM,36,3550,90,110,10\nS,40,3550,90,110,5\n")
+    write_file(
+      "sizes",
+      sizes_file("L,20,3550,170,200,9\nM,36,3550,90,110,10\nS,40,3550,90,110,5\n"),
+    )
     outcome = run_command("{files} --scale-error 0 --fruit 7200 --max-risk 2.5 --min-sampled 3")
     expected = """
       GRADER SETTINGS
@@ -62,7 +65,7 @@ test "a uniform crop gives the figures worked out by hand" with scenarios {
 
 test "if no size is safe, the report says why and the exit code is 1" with scenarios {
   with_tool(() => {
-    write_file("sizes", "{header}36,36,4000,90,105,10\n")
+    write_file("sizes", sizes_file("36,36,4000,90,105,10\n"))
     outcome = run_command("{files} --scale-error 1")
     expect outcome.exit_code == 1 and outcome.stderr == "kiwisize: no size can be recommended\n"
     expect outcome.stdout.contains("any weight     rejects\n")
@@ -74,9 +77,9 @@ test "if no size is safe, the report says why and the exit code is 1" with scena
 // with the bin above it, as it does once the bin's range starts higher.
 test "a size that only the sizes' order keeps out isn't called worthless" with scenarios {
   with_tool(() => {
-    write_file("sizes", "{header}36,36,3550,88,108,9.6\nbulk,100,9500,90,180,20\n")
+    write_file("sizes", sizes_file("36,36,3550,88,108,9.6\nbulk,100,9500,90,180,20\n"))
     without = run_command("{files} --scale-error 1.5").stdout
-    write_file("sizes", "{header}36,36,3550,88,108,9.6\nbulk,100,9500,108,180,20\n")
+    write_file("sizes", sizes_file("36,36,3550,88,108,9.6\nbulk,100,9500,108,180,20\n"))
     both = run_command("{files} --scale-error 1.5").stdout
 
     expect without.contains("16979.53") and both.contains("18170.86")
@@ -88,8 +91,8 @@ test "a size that only the sizes' order keeps out isn't called worthless" with s
 // From 85 g, 4.5% of these trays are light when they're packed.
 test "a blended crop's band starts above the fruit that would make its trays light" with scenarios {
   with_tool(() => {
-    write_file("sample", weighings.as_csv(weighings.blended_300))
-    write_file("sizes", "{header}39,39,3450,85,95,8.2\n")
+    write_file("sample", sample_file(weighings.blended_300))
+    write_file("sizes", sizes_file("39,39,3450,85,95,8.2\n"))
     expected = """
       GRADER SETTINGS
       Scale reading     Goes to
@@ -112,8 +115,8 @@ test "a blended crop's band starts above the fruit that would make its trays lig
 
 test "the higher risk is the one shown, whatever --min-sampled is" with scenarios {
   with_tool(() => {
-    write_file("sample", weighings.as_csv(weighings.blended_300))
-    write_file("sizes", "{header}39,39,3450,85,95,8.2\n")
+    write_file("sample", sample_file(weighings.blended_300))
+    write_file("sizes", sizes_file("39,39,3450,85,95,8.2\n"))
     outcome = run_command("{files} --scale-error 1.5 --max-risk 5 --min-sampled 0")
     expected = """
       GRADER SETTINGS
@@ -137,7 +140,7 @@ test "the higher risk is the one shown, whatever --min-sampled is" with scenario
 
 test "a blended crop gives its report for the example's sizes" with scenarios {
   with_tool(() => {
-    write_file("sample", weighings.as_csv(weighings.blended_300))
+    write_file("sample", sample_file(weighings.blended_300))
     expected = """
       GRADER SETTINGS
       Scale reading       Goes to
@@ -177,8 +180,8 @@ test "a blended crop gives its report for the example's sizes" with scenarios {
 // Smoothing puts fruit of up to 97 g in this range, but 39 of those that were weighed make 3,510 g.
 test "a size that's only safe in the smoothed sample is left out" with scenarios {
   with_tool(() => {
-    write_file("sample", weighings.as_csv("90 ".repeat(30) + "130 ".repeat(30)))
-    write_file("sizes", "{header}39,39,3550,88,97,8.2\n")
+    write_file("sample", sample_file("90 ".repeat(30) + "130 ".repeat(30)))
+    write_file("sizes", sizes_file("39,39,3550,88,97,8.2\n"))
     stdout = """
       GRADER SETTINGS
       Scale reading  Goes to
@@ -202,8 +205,8 @@ test "a size that's only safe in the smoothed sample is left out" with scenarios
 
 test "far from every sampled weight, the smoothed estimate stands alone" with scenarios {
   with_tool(() => {
-    write_file("sample", weighings.as_csv("80 90 110 120"))
-    write_file("sizes", "{header}36,36,3550,95,105,9.6\n")
+    write_file("sample", sample_file("80 90 110 120"))
+    write_file("sizes", sizes_file("36,36,3550,95,105,9.6\n"))
     expected = """
       GRADER SETTINGS
       Scale reading      Goes to
@@ -228,8 +231,8 @@ test "far from every sampled weight, the smoothed estimate stands alone" with sc
 // When they're packed, 1.2% of these punnets are light.
 test "a small pack's report warns that its risk is rough" with scenarios {
   with_tool(() => {
-    write_file("sample", weighings.as_csv(weighings.runty_300))
-    write_file("sizes", "{header}punnet,4,433,50,140,2\n")
+    write_file("sample", sample_file(weighings.runty_300))
+    write_file("sizes", sizes_file("punnet,4,433,50,140,2\n"))
     expected = """
       GRADER SETTINGS
       Scale reading      Goes to
@@ -255,8 +258,8 @@ test "the last note names each small pack in line order, packed or not" with sce
   with_tool(() => {
     rows =
       "jumbo,1,300,300,320,1\nten,10,1100,108,130,4\nnine,9,850,90,110,3\npair,2,180,98,104,0.1\n"
-    write_file("sample", weighings.as_csv(weighings.broad_100))
-    write_file("sizes", header + rows)
+    write_file("sample", sample_file(weighings.broad_100))
+    write_file("sizes", sizes_file(rows))
     expected = """
       GRADER SETTINGS
       Scale reading       Goes to
@@ -311,8 +314,8 @@ test "an option that's missing or out of range is refused" with scenarios {
 
 test "an option that's given twice is refused, even with the same value" with scenarios {
   with_tool(() => {
-    write_file("contracts", "size,min_trays,max_trays,extra_price\n27,300,,\n")
-    write_file("more", "size,min_trays,max_trays,extra_price\n36,100,,\n")
+    write_file("contracts", contracts_file("27,300,,\n"))
+    write_file("more", contracts_file("36,100,,\n"))
     expect run_command("{files} --scale-error 1.5 --contracts contracts --contracts more")
       == refused("--contracts was given twice (see --help)")
 
@@ -338,9 +341,9 @@ test "an option that's given twice is refused, even with the same value" with sc
 const middle_sizes = "36,36,3550,88,108,9.6\n33,33,3550,97,118,10.4\n30,30,3550,107,130,11.0\n"
 
 fn run_contracts(sizes_csv: Str, terms: Str, options: Str = "") -> CommandResult {
-  write_file("sample", weighings.as_csv(weighings.broad_300))
+  write_file("sample", sample_file(weighings.broad_300))
   write_file("sizes", sizes_csv)
-  write_file("contracts", "size,min_trays,max_trays,extra_price\n{terms}")
+  write_file("contracts", contracts_file(terms))
   run_command("{files} --scale-error 1.5 --contracts contracts {options}")
 }
 
@@ -393,7 +396,7 @@ test "contracts that can be met are, and their cost is shown" with scenarios {
 
 test "if trays are short, the whole report is printed and the exit code is 4" with scenarios {
   with_tool(() => {
-    outcome = run_contracts(header + middle_sizes, "36,700,,\n33,800,,\n30,700,,\n")
+    outcome = run_contracts(sizes_file(middle_sizes), "36,700,,\n33,800,,\n30,700,,\n")
     stdout = """
       GRADER SETTINGS
       Scale reading       Goes to
@@ -428,7 +431,7 @@ test "if trays are short, the whole report is printed and the exit code is 4" wi
 
 test "worthless trays aren't packed, though a band may end with a few" with scenarios {
   with_tool(() => {
-    outcome = run_contracts(header + middle_sizes, "30,,150,\n36,,0,\n", "--fruit 40000")
+    outcome = run_contracts(sizes_file(middle_sizes), "30,,150,\n36,,0,\n", "--fruit 40000")
     stdout = """
       GRADER SETTINGS
       Scale reading       Goes to
@@ -464,7 +467,7 @@ test "worthless trays aren't packed, though a band may end with a few" with scen
 test "a size that gives way brings no note on the order" with scenarios {
   with_tool(() => {
     rows = "bag,8,800,100,118,1.5\n33,33,3550,97,118,10.4\n"
-    outcome = run_contracts(header + rows, "bag,4700,,\n")
+    outcome = run_contracts(sizes_file(rows), "bag,4700,,\n")
     stdout = """
       GRADER SETTINGS
       Scale reading       Goes to
@@ -497,7 +500,7 @@ test "a size that gives way brings no note on the order" with scenarios {
 test "a size with no safe band is short of all that it owes" with scenarios {
   with_tool(() => {
     rows = "33,33,3550,97,118,10.4\nheavy,30,3900,120,130,12\ngiant,12,3550,300,320,15\n"
-    outcome = run_contracts(header + rows, "heavy,50,,\ngiant,5,10,\n")
+    outcome = run_contracts(sizes_file(rows), "heavy,50,,\ngiant,5,10,\n")
     stdout = """
       GRADER SETTINGS
       Scale reading       Goes to
@@ -533,7 +536,7 @@ test "a size with no safe band is short of all that it owes" with scenarios {
 test "9.96 trays don't fill a contract for 10" with scenarios {
   with_tool(() => {
     rows = "33,33,3550,97,118,10.4\n"
-    outcome = run_contracts(header + rows, "33,10,,\n", "--fruit 960")
+    outcome = run_contracts(sizes_file(rows), "33,10,,\n", "--fruit 960")
     stdout = """
       GRADER SETTINGS
       Scale reading       Goes to
@@ -563,7 +566,7 @@ test "9.96 trays don't fill a contract for 10" with scenarios {
 test "having nothing to pack comes before being short" with scenarios {
   with_tool(() => {
     rows = "giant,12,3550,300,320,15\n"
-    outcome = run_contracts(header + rows, "giant,5,,\n")
+    outcome = run_contracts(sizes_file(rows), "giant,5,,\n")
     stdout = """
       GRADER SETTINGS
       Scale reading  Goes to
@@ -595,28 +598,25 @@ test "a contracts file that can't be used is named" with scenarios {
   with_tool(() => {
     expect run_command("{files} --scale-error 1 --contracts gone")
       == refused("gone: no such file or folder")
-    expect run_contracts(header + middle_sizes, "jumbo,5,,\n")
+    expect run_contracts(sizes_file(middle_sizes), "jumbo,5,,\n")
       == refused("contracts: size jumbo isn't in the sizes file")
-    expect run_contracts(header + middle_sizes, "36,-1,,\n")
+    expect run_contracts(sizes_file(middle_sizes), "36,-1,,\n")
       == refused("contracts: min_trays: must be 0 to 1000000000, on line 2")
   })
 }
 
 test "ditto marks in a spare column are refused, in each of the three files" with scenarios {
   (file, text) = each(
-    (
-      "contracts",
-      "size,min_trays,max_trays,extra_price,market\n36,10,,,Japan\n33,10,,,\"\n27,300,,,\"\n",
-    ),
+    ("contracts", "{contracts_heading},market\n36,10,,,Japan\n33,10,,,\"\n27,300,,,\"\n"),
     ("sample", "weight_g,bin\n100,A\n101,\"\n102,\"\n"),
     (
       "sizes",
-      "size,count,promised_g,from_g,below_g,price,box\n36,36,3550,88,108,9.6,flat\n33,33,3550,97,118,10.4,\"\n27,27,3550,119,142,11.3,\"\n",
+      "{sizes_heading},box\n36,36,3550,88,108,9.6,flat\n33,33,3550,97,118,10.4,\"\n27,27,3550,119,142,11.3,\"\n",
     ),
   )
 
   with_tool(() => {
-    write_file("contracts", "size,min_trays,max_trays,extra_price\n36,10,,\n")
+    write_file("contracts", contracts_file("36,10,,\n"))
     write_file(file, text)
     expect run_command("{files} --scale-error 1.5 --contracts contracts")
       == refused("{file}: an unused cell has a line break, perhaps from a ditto mark, on line 3")
@@ -644,8 +644,8 @@ test "the example's contracts give the section in README.md" with scenarios {
 const heavy_sizes = "30,30,3550,107,130,11.0\n27,27,3550,119,142,11.3\n25,25,3550,130,156,11.3\n22,22,3550,146,185,10.8\n"
 
 fn run_sizes(rows: Str, options: Str) -> CommandResult {
-  write_file("sample", weighings.as_csv(weighings.broad_300))
-  write_file("sizes", header + rows)
+  write_file("sample", sample_file(weighings.broad_300))
+  write_file("sizes", sizes_file(rows))
   run_command("{files} --scale-error 1.5 {options}")
 }
 
@@ -770,7 +770,7 @@ test "a size is uncertain by the fruit between the boundaries that are shown" wi
 test "the shortfall and Possible are for the grader's steps" with scenarios {
   with_tool(() => {
     rows = "30,30,3550,107,130,11.0\n27,27,3550,119,142,11.3\n"
-    outcome = run_contracts(header + rows, "27,400,,\n", "--step 5")
+    outcome = run_contracts(sizes_file(rows), "27,400,,\n", "--step 5")
     stdout = """
       GRADER SETTINGS
       Scale reading       Goes to
@@ -851,8 +851,8 @@ test "--help lists the step" with scenarios {
 }
 
 fn run_bag(weighed: Str, promised_grams: Int, options: Str = "") -> CommandResult {
-  write_file("sample", weighings.as_csv(weighed))
-  write_file("sizes", "{header}bag,10,{promised_grams},50,190,9\n")
+  write_file("sample", sample_file(weighed))
+  write_file("sizes", sizes_file("bag,10,{promised_grams},50,190,9\n"))
   run_command("{files} --scale-error 1.5 {options}")
 }
 
@@ -914,7 +914,7 @@ fn run_two_buyers(name: Str, price: Str) -> CommandResult {
   rows = "36-Japan,36,3550,88,108,9.6\n{name},36,3550,88,108,{price}\n"
   others = example_sizes.lines().filter(line => not line.starts_with("36,"))
   write_file("sizes", "{others.join("\n")}\n{rows}")
-  write_file("contracts", "size,min_trays,max_trays,extra_price\n36-Japan,600,,\n{name},100,,\n")
+  write_file("contracts", contracts_file("36-Japan,600,,\n{name},100,,\n"))
   run_command("{files} --scale-error 1.5 --contracts contracts")
 }
 
@@ -974,11 +974,8 @@ test "two buyers of one size are both served, whatever the second is called or p
 }
 
 fn run_blend(min_trays: Int) -> CommandResult {
-  write_file("sample", weighings.as_csv(weighings.blended_1000))
-  write_file(
-    "contracts",
-    "size,min_trays,max_trays,extra_price,market\n36,{min_trays},,,\"Japan, by sea\"\n",
-  )
+  write_file("sample", sample_file(weighings.blended_1000))
+  write_file("contracts", "{contracts_heading},market\n36,{min_trays},,,\"Japan, by sea\"\n")
   run_command("{files} --scale-error 1.5 --contracts contracts")
 }
 

@@ -8,6 +8,16 @@ import ./sample { Sample }
 import ./sizes { Contract, ExtraPrice, Price, TraySize }
 import ./weights { Band, FruitGrams, Step }
 
+pub const sizes_heading = "size,count,promised_g,from_g,below_g,price"
+pub const contracts_heading = "size,min_trays,max_trays,extra_price"
+
+// The weights are separated by spaces.
+pub fn sample_file(weighed: Str) -> Text { "weight_g\n{weighed.words().list().join("\n")}\n" }
+
+pub fn sizes_file(rows: Str) -> Text { "{sizes_heading}\n{rows}" }
+
+pub fn contracts_file(rows: Str) -> Text { "{contracts_heading}\n{rows}" }
+
 pub data Job {
   sample: Sample,
   scale_error: ScaleError,
@@ -109,26 +119,26 @@ fn Job.advice_for(self, line: [TraySize]) -> Advice {
 }
 
 pub fn Job.sample_csv(self) -> Text {
-  "weight_g\n" + @sample.weights.map(grams => "{grams}\n").join("")
+  sample_file(@sample.weights.map(grams => "{grams}").join(" "))
 }
 
 pub fn Job.sizes_csv(self) -> Text {
-  var text = "size,count,promised_g,from_g,below_g,price\n"
+  var rows = ""
   for size in @sizes {
-    text += "\"{size.name}\",{size.count},{size.promised_grams},"
-    text += "{size.permitted.from},{size.permitted.below},{size.price}\n"
+    rows += "\"{size.name}\",{size.count},{size.promised_grams},"
+    rows += "{size.permitted.from},{size.permitted.below},{size.price}\n"
   }
 
-  text
+  sizes_file(rows)
 }
 
 pub fn Job.contracts_csv(self) -> Text {
-  var text = "size,min_trays,max_trays,extra_price\n"
+  var rows = ""
   for size in @sizes {
     contract = size.contract else continue
-    text += "\"{size.name}\",{contract.min_trays},"
-    text += if contract.max_trays is some(most) { "{most},{contract.extra_price}\n" } else { ",\n" }
+    rows += "\"{size.name}\",{contract.min_trays},"
+    rows += if contract.max_trays is some(most) { "{most},{contract.extra_price}\n" } else { ",\n" }
   }
 
-  text
+  contracts_file(rows)
 }

@@ -3,7 +3,7 @@
 import random
 import ./crop { Crop, Estimate, Risk }
 import ./orchard { chance_of_reading_in }
-import ./packhouse { one_of }
+import ./packhouse { one_of, sample_file }
 import ./sample
 import ./weighings
 import ./weights { Band, FruitGrams }
@@ -88,7 +88,7 @@ test "a band's risk counts the trays that its runts make light, with any heavy f
 }
 
 fn crop_of(weighed: Str, scale_error: F64 = 1.5) -> Crop {
-  Crop.fit(sample.parse(weighings.as_csv(weighed)).weights, scale_error)
+  Crop.fit(sample.parse(sample_file(weighed)).weights, scale_error)
 }
 
 fn runt_risk(weighed: Str, count: Int, promised: Int) -> Risk? {

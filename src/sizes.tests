@@ -1,17 +1,15 @@
-import ./packhouse { Job }
+import ./packhouse { Job, sizes_file }
 
-const header = "size,count,promised_g,from_g,below_g,price\n"
-
-fn names(rows: Str) -> Text { parse(header + rows).map(size => size.name).join(" ") }
+fn names(rows: Str) -> Text { parse(sizes_file(rows)).map(size => size.name).join(" ") }
 
 fn refusal(rows: Str) -> Text {
-  _ = parse(header + rows) catch e { return e.message }
+  _ = parse(sizes_file(rows)) catch e { return e.message }
   "accepted"
 }
 
 test "a row becomes a size" {
   permitted = Band { from: 90, below: 108 }
-  expect parse(header + "Small, 36, 3550, 90, 108, 9.6\r\n")
+  expect parse(sizes_file("Small, 36, 3550, 90, 108, 9.6\r\n"))
     == [TraySize { name: "Small", count: 36, promised_grams: 3550, permitted, price: 9.60 }]
 }
 
@@ -55,14 +53,14 @@ type Terms { count: Few, need: Few, from: Few, below: Few, price: Few }
 
 // The sizes in their order on the line, without the names that they were given.
 fn nameless_line(all: [Terms], name_of: fn(Int) -> Int) -> List<TraySize> {
-  var text = Text(header)
+  var text = ""
   for i, terms in all {
     (count, from, below) = (18 * terms.count, 80 + 10 * terms.from, 100 + 10 * terms.below)
     promised = count * (90 + 5 * terms.need)
     text += "{name_of(i)},{count},{promised},{from},{below},{terms.price}\n"
   }
 
-  parse(text).map(size => TraySize { ..size, name: "any" })
+  parse(sizes_file(text)).map(size => TraySize { ..size, name: "any" })
 }
 
 test "no size's place on the line depends on its name" (all: [Terms; 6]) {

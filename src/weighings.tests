@@ -1,8 +1,5 @@
 // Samples for the tests, each spread evenly through its crop. A name ends in its number of fruit.
 
-// Turns weights that are separated by spaces into a sample's file.
-pub fn as_csv(weights: Str) -> Text { "weight_g\n" + weights.words().list().join("\n") + "\n" }
-
 // 300 fruit, of which two thirds are 125 ± 10 g and one third 85 ± 8 g.
 pub const blended_300 = """
   64.4 67.6 69.3 70.5 71.4 72.2 72.9 73.5 74.0 74.5 75.0 75.4 75.8 76.2 76.5 76.9 77.2 77.5 77.8
