@@ -1,8 +1,8 @@
 // The packhouse acts on the printed text, so these tests run main and read its report back.
-import server/scenarios { CommandResult, run_command }
+import server/scenarios { CommandResult }
 import ./advice { Advice, Policy }
+import ./command { Files }
 import ./crop { Crop }
-import ./main
 import ./packhouse { Job }
 import ./sample { Sample }
 import ./sizes { Contract }
@@ -228,34 +228,27 @@ fn expect_footnotes(report: Str, job: Job) {
 }
 
 fn run_job(job: Job) -> CommandResult {
-  scenarios.write_file("sample", job.sample_csv())
-  scenarios.write_file("sizes", job.sizes_csv())
-  limits = "--max-risk {job.policy.max_risk} --min-sampled {job.policy.min_sampled}"
-  var line = "--scale-error {job.scale_error} --fruit {job.lot_fruit}"
-  if job.policy.step != 1 { line += " --step {job.policy.step}" }
-  if job.has_contracts() {
-    scenarios.write_file("contracts", job.contracts_csv())
-    line += " --contracts contracts"
-  }
+  var files = Files { sample: job.sample_csv(), sizes: job.sizes_csv() }
+  if job.has_contracts() { files.contracts = job.contracts_csv() }
 
-  run_command("--sample sample --sizes sizes {line} {limits}")
+  var options = "--scale-error {job.scale_error} --fruit {job.lot_fruit}"
+  if job.policy.step != 1 { options += " --step {job.policy.step}" }
+  files.run("{options} --max-risk {job.policy.max_risk} --min-sampled {job.policy.min_sampled}")
 }
 
 // Runs `typed`, and expects the report for `job`.
 fn expect_true_report(typed: Job, job: Job) {
-  scenarios.run(main.main, autostart: false, () => {
-    outcome = run_job(typed)
-    (crop, advice) = (Crop.fit(job.sample.weights, job.scale_error), job.advice())
-    packed = read_settings(outcome.stdout, job)
-    expect_packout(outcome.stdout, job, crop, packed)
-    expect_verdicts(outcome.stdout, job, advice, packed)
-    expect_footnotes(outcome.stdout, job)
-    short = read_contracts(outcome.stdout, job, crop, advice, packed)
-    expect outcome.exit_code == if packed.is_empty() { 1 } else if short > 0 { 4 } else { 0 }
-    if outcome.exit_code == 4 {
-      expect outcome.stderr == "kiwisize: trays short of the contracts: {short}\n"
-    }
-  })
+  outcome = run_job(typed)
+  (crop, advice) = (Crop.fit(job.sample.weights, job.scale_error), job.advice())
+  packed = read_settings(outcome.stdout, job)
+  expect_packout(outcome.stdout, job, crop, packed)
+  expect_verdicts(outcome.stdout, job, advice, packed)
+  expect_footnotes(outcome.stdout, job)
+  short = read_contracts(outcome.stdout, job, crop, advice, packed)
+  expect outcome.exit_code == if packed.is_empty() { 1 } else if short > 0 { 4 } else { 0 }
+  if outcome.exit_code == 4 {
+    expect outcome.stderr == "kiwisize: trays short of the contracts: {short}\n"
+  }
 }
 
 test "every boundary, name, mark and figure reads back from the report" (seed: u64) with scenarios {
