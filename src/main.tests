@@ -50,6 +50,46 @@ test "if no size is safe, the report says why and the exit code is 1" with scena
   expect outcome.stdout.contains("size 36  at best, 100.00% of its trays would be light\n")
 }
 
+test "a name or a heading may have a line break, and a file needs no last line end" with scenarios {
+  rows = "\"gold\n36\",36,3550,88,108,9.6,flat\n33,33,3550,97,118,10.4,flat"
+  files = Files {
+    sample: example_sample,
+    sizes: "{sizes_heading},\"packed\nin\"\n{rows}",
+    contracts: contracts_file("gold\u{a0} 36\u{200b},600,,"),
+  }
+
+  stdout = """
+    GRADER SETTINGS
+    Scale reading       Goes to
+    under 93 g          rejects
+    93 to under 108 g   size gold 36
+    108 to under 118 g  size 33
+    118 g and over      rejects
+
+    EXPECTED FROM 100,000 FRUIT
+    Size     Fruit   Trays     Value  Surplus kg  g/tray  Light  Sampled
+    gold 36  34.1%   948.5   9105.56        68.6      72  0.57%      104
+    33       18.6%   562.3   5848.42        93.6     166  0.00%       56
+    Packed   52.7%  1510.8  14953.97       162.2
+    Rejects  47.3%
+
+    CONTRACTS
+    Size     Min  Max  Whole trays  Short  Extra  Possible
+    gold 36  600    -          948      0      0       948
+    The minimums cost 0.00 in value.
+
+    Light is the estimated share of light trays. The limit is 1.00%.
+
+    """
+  expect files.run("--scale-error 1.5") == CommandResult { stdout }
+}
+
+test "two names that differ only in their spaces are refused" with scenarios {
+  sizes = sizes_file("gold 36,36,3550,88,108,9.6\ngold  36,33,3550,97,118,10.4\n")
+  expect Files { sample: example_sample, sizes }.run("--scale-error 1.5")
+    == refused("sizes: size gold 36 is listed twice")
+}
+
 test "a file that can't be used is named" with scenarios {
   Files.example().on_disk(() => {
     expect run_command("--sample sample --sizes gone --scale-error 1")
@@ -67,6 +107,7 @@ test "ditto marks in a spare column are refused, in each of the three files" wit
   (file, text) = each(
     ("contracts", "{contracts_heading},market\n36,10,,,Japan\n33,10,,,\"\n27,300,,,\"\n"),
     ("sample", "weight_g,bin\n100,A\n101,\"\n102,\"\n"),
+    ("sample", "weight_g,bin\n100,A\n101,\"\n102,\"\n103,B\n"),
     (
       "sizes",
       "{sizes_heading},box\n36,36,3550,88,108,9.6,flat\n33,33,3550,97,118,10.4,\"\n27,27,3550,119,142,11.3,\"\n",

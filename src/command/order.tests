@@ -83,3 +83,42 @@ test "two buyers of one size are both served, whatever the second is called or p
   expect two_buyers("36-Europe", "9.5").run("--scale-error 1.5")
     == CommandResult { stdout: cheaper }
 }
+
+test "of buyers owed the same, the higher maximum goes first, then the higher extra price"
+    with scenarios {
+  files = Files {
+    sample: example_sample,
+    sizes: sizes_file("a,36,3550,88,108,9.6\nb,36,3550,88,108,9.6\nc,36,3550,88,108,9.6\n"),
+    contracts: contracts_file("a,100,200,2\nb,100,200,4\nc,100,,\n"),
+  }
+
+  stdout = """
+    GRADER SETTINGS
+    Scale reading       Goes to
+    under 96 g          rejects
+    96 to under 104 g   size c
+    104 to under 106 g  size b   uncertain
+    106 to under 108 g  size a   uncertain
+    108 g and over      rejects
+
+    EXPECTED FROM 100,000 FRUIT
+    Size     Fruit  Trays    Value  Surplus kg  g/tray  Light  Sampled
+    c        18.8%  521.4  5005.37        27.1      52  0.31%       65
+    b         4.6%  128.7  1235.05        29.4     229  0.00%       11  uncertain
+    a         4.5%  124.0  1190.41        37.2     300  0.00%       11  uncertain
+    Packed   27.9%  774.0  7430.83        93.7
+    Rejects  72.1%
+
+    CONTRACTS
+    Size  Min  Max  Whole trays  Short  Extra  Possible
+    c     100    -          521      0      0       948
+    b     100  200          128      0      0       948  uncertain
+    a     100  200          124      0      0       948  uncertain
+    The minimums cost 1674.73 in value.
+
+    Light is the estimated share of light trays. The limit is 1.00%.
+    An uncertain size has fewer than 30 sampled fruit. Weigh more before relying on it.
+
+    """
+  expect files.run("--scale-error 1.5") == CommandResult { stdout }
+}

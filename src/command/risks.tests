@@ -198,3 +198,28 @@ test "a lone runt doesn't take a bag over the limit" with scenarios {
     """
   expect files.run("--scale-error 1.5 --step 14") == CommandResult { stdout }
 }
+
+test "the risk that's shown for a band at the edge of a runt counts that runt" with scenarios {
+  files = Files {
+    sample: sample_file(weighings.level(115, 125, 45) + "60"),
+    sizes: sizes_file("bag,10,1150,50,190,9\n"),
+  }
+
+  stdout = """
+    GRADER SETTINGS
+    Scale reading      Goes to
+    under 60 g         rejects
+    60 to under 190 g  size bag
+    190 g and over     rejects
+
+    EXPECTED FROM 100,000 FRUIT
+    Size      Fruit   Trays     Value  Surplus kg  g/tray  Light  Sampled
+    bag      100.0%  9997.3  89975.97       489.3      49  0.86%      496
+    Packed   100.0%  9997.3  89975.97       489.3
+    Rejects    0.0%
+
+    Light is the estimated share of light trays. The limit is 1.00%.
+
+    """
+  expect files.run("--scale-error 1.5") == CommandResult { stdout }
+}

@@ -73,6 +73,76 @@ test "a step of 5 moves the boundaries, and the figures with them" with scenario
   expect files.run("--scale-error 1.5 --step 5") == CommandResult { stdout }
 }
 
+test "a step of 5 moves the example's boundaries as README.md says" with scenarios {
+  stdout = """
+    GRADER SETTINGS
+    Scale reading       Goes to
+    under 75 g          rejects
+    75 to under 85 g    size 42  uncertain
+    85 to under 95 g    size 39
+    95 to under 105 g   size 36
+    105 to under 115 g  size 33
+    115 to under 130 g  size 30
+    130 to under 140 g  size 27  uncertain
+    140 to under 155 g  size 25  uncertain
+    155 to under 160 g  rejects
+    160 to under 185 g  size 22  uncertain
+    185 g and over      rejects
+
+    EXPECTED FROM 100,000 FRUIT
+    Size     Fruit   Trays     Value  Surplus kg  g/tray  Light  Sampled
+    42        6.4%   153.2    934.51        17.9     117  0.01%       20  uncertain
+    39       16.4%   420.9   3451.32        36.4      86  0.01%       50
+    36       23.3%   646.7   6207.85        34.1      53  1.00%       71
+    33       20.5%   620.0   6448.14        43.1      70  0.01%       62
+    30       19.8%   660.1   7261.45        67.1     102  0.01%       59
+    27        6.1%   227.1   2566.42        15.1      66  0.02%       18  uncertain
+    25        4.1%   165.8   1873.21        20.8     125  0.01%       12  uncertain
+    22        0.8%    38.2    412.73         4.6     121  0.01%        2  uncertain
+    Packed   97.5%  2932.0  29155.61       239.1
+    Rejects   2.5%
+
+    Light is the estimated share of light trays. The limit is 1.00%.
+    An uncertain size has fewer than 30 sampled fruit. Weigh more before relying on it.
+
+    """
+  expect Files.example().run("--scale-error 1.5 --step 5") == CommandResult { stdout }
+}
+
+test "a wide step may reject most of the fruit, and the run still succeeds" with scenarios {
+  stdout = """
+    GRADER SETTINGS
+    Scale reading       Goes to
+    under 120 g         rejects
+    120 to under 130 g  size 30
+    130 to under 140 g  size 27  uncertain
+    140 to under 150 g  size 25  uncertain
+    150 to under 160 g  rejects
+    160 to under 180 g  size 22  uncertain
+    180 g and over      rejects
+
+    EXPECTED FROM 100,000 FRUIT
+    Size     Fruit  Trays    Value  Surplus kg  g/tray  Light  Sampled
+    30       12.0%  399.7  4396.32        74.9     187  0.00%       39
+    27        6.1%  227.1  2566.42        15.1      66  0.02%       18  uncertain
+    25        2.9%  116.6  1317.68         8.2      71  0.01%        6  uncertain
+    22        0.8%   37.7   406.87         4.4     116  0.01%        2  uncertain
+    Packed   21.9%  781.1  8687.28       102.6
+    Rejects  78.1%
+
+    NOT RECOMMENDED
+    size 42  the grader's steps leave it no band with fruit
+    size 39  at best, 100.00% of its trays would be light
+    size 36  at best, 100.00% of its trays would be light
+    size 33  at best, 100.00% of its trays would be light
+
+    Light is the estimated share of light trays. The limit is 1.00%.
+    An uncertain size has fewer than 30 sampled fruit. Weigh more before relying on it.
+
+    """
+  expect Files.example().run("--scale-error 1.5 --step 10") == CommandResult { stdout }
+}
+
 test "a step of 2 gives even boundaries" with scenarios {
   rows = """
     33,33,3550,97,118,10.4

@@ -1,7 +1,7 @@
 // The command's warnings: of small packs, and of minimums that may fall short.
 import server/scenarios { CommandResult }
 import ../command { Files, example_sizes }
-import ../packhouse { contracts_heading, sample_file, sizes_file }
+import ../packhouse { contracts_file, contracts_heading, sample_file, sizes_file }
 import ../weighings
 
 // When they're packed, 1.2% of these punnets are light.
@@ -117,4 +117,57 @@ test "a minimum that's shown as filled is warned of if the sample wouldn't fill 
   expect blend_owing(158).run("--scale-error 1.5")
     == CommandResult { stdout: stdout.replace(warning, "").replace("36    200", "36    158") }
   expect blend_owing(159).run("--scale-error 1.5").stdout.contains(warning.replace("200", "159"))
+}
+
+test "the warnings are in the sizes' order, and leave out a size that's shown short"
+    with scenarios {
+  files = Files {
+    sample: sample_file(weighings.blended_1000),
+    sizes: example_sizes,
+    contracts: contracts_file("33,150,,\n36,170,,\n22,20,,\n"),
+  }
+
+  stdout = """
+    GRADER SETTINGS
+    Scale reading       Goes to
+    under 72 g          rejects
+    72 to under 86 g    size 42
+    86 to under 95 g    size 39
+    95 to under 107 g   size 36
+    107 to under 112 g  size 33
+    112 to under 128 g  size 30
+    128 to under 142 g  size 27
+    142 to under 156 g  size 25  uncertain
+    156 to under 162 g  rejects
+    162 to under 180 g  size 22  uncertain
+    180 g and over      rejects
+
+    EXPECTED FROM 100,000 FRUIT
+    Size     Fruit   Trays     Value  Surplus kg  g/tray  Light  Sampled
+    42       14.8%   352.6   2150.78        25.7      73  0.27%      165
+    39       11.2%   286.9   2352.34        18.0      63  0.14%      117
+    36        8.2%   228.5   2193.52        17.0      74  0.46%       57
+    33        5.0%   150.8   1568.58        11.8      78  0.01%       41
+    30       33.2%  1105.2  12156.76        82.6      75  0.17%      347
+    27       21.6%   798.6   9024.13        44.1      55  0.70%      226
+    25        3.6%   145.3   1642.12        13.8      95  0.01%       29  uncertain
+    22        0.0%     0.7      7.64         0.0      40  0.02%        0  uncertain
+    Packed   97.6%  3068.6  31095.88       213.0
+    Rejects   2.4%
+
+    CONTRACTS
+    Size  Min  Max  Whole trays  Short  Extra  Possible
+    36    170    -          228      0      0       250
+    33    150    -          150      0      0       626
+    22     20    -            0     20      0         0  uncertain
+    The minimums cost 62.33 in value.
+    Size 36 may fall short: its sampled fruit suggest 158 of the 170 trays owed.
+    Size 33 may fall short: its sampled fruit suggest 124 of the 150 trays owed.
+
+    Light is the estimated share of light trays. The limit is 1.00%.
+    An uncertain size has fewer than 30 sampled fruit. Weigh more before relying on it.
+
+    """
+  stderr = "kiwisize: trays short of the contracts: 20\n"
+  expect files.run("--scale-error 1.5") == CommandResult { exit_code: 4, stdout, stderr }
 }
