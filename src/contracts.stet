@@ -1,7 +1,8 @@
 // Reads what the exporter has promised its buyers, and how many trays they'll take.
 import csv
+import ./names { Name }
 import ./sheet { Invalid }
-import ./sizes { Contract, ExtraPrice, Name, TraySize, Trays, printed_name }
+import ./sizes { Contract, ExtraPrice, TraySize, Trays }
 
 data Row { size: Name, min_trays: Trays?, max_trays: Trays?, extra_price: ExtraPrice? }
 
@@ -21,12 +22,10 @@ pub fn parse(text: Str, listed: [TraySize]) -> List<TraySize> {
   claim if succeeds { sizes.are_in_place(result) }
 
   prices = Map.of(listed, size => (Text(size.name), size.price))
-  var contracts = Map<Text, Contract>()
+  var contracts = Map<Text, Contract>(), seen = Set<Text>()
   for row in sheet.rows<Row>(text) {
-    name = printed_name(row.size)
-    if name.is_empty() { fail Invalid { message: "size: can't be blank" } }
+    name = names.read_unique(row.size, edit seen, if_blank: "size: can't be blank")
     price = prices.get(name) else fail Invalid { message: "size {name} isn't in the sizes file" }
-    if contracts.has(name) { fail Invalid { message: "size {name} is listed twice" } }
     if row.fault(price) is some(fault) { fail Invalid { message: "size {name}: {fault}" } }
     contracts[name] = Contract {
       min_trays: row.min_trays else 0,

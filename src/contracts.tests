@@ -30,6 +30,11 @@ test "a name is cleaned before it's matched" {
   expect refusal("\u{200b},5,,\n") == "size: can't be blank"
 }
 
+test "a repeated row is refused as that, unless its size is unknown" {
+  expect refusal("a,5,,\na,6,5,\n") == "size a is listed twice"
+  expect refusal("jumbo,5,,\njumbo,5,,\n") == "size jumbo isn't in the sizes file"
+}
+
 test "terms on their limits are accepted" {
   expect refusal(each("a,0,0,0\n", "a,1000000000,1000000000,9.60\n")) == "accepted"
 }

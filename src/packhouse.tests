@@ -18,6 +18,16 @@ pub fn sizes_file(rows: Str) -> Text { "{sizes_heading}\n{rows}" }
 
 pub fn contracts_file(rows: Str) -> Text { "{contracts_heading}\n{rows}" }
 
+// The names in these rows of a sizes file, in their order on the line.
+pub fn line_names(rows: Str) -> Text {
+  sizes.parse(sizes_file(rows)).map(size => size.name).join(" ")
+}
+
+pub fn sizes_refusal(rows: Str) -> Text {
+  _ = sizes.parse(sizes_file(rows)) catch e { return e.message }
+  "accepted"
+}
+
 pub data Job {
   sample: Sample,
   scale_error: ScaleError,

@@ -3,7 +3,8 @@ import unicode
 import ./advice { Advice, LotFruit, Reason, SizeAdvice, Verdict }
 import ./crop { Estimate, whole_crop }
 import ./grader { Setting }
-import ./sizes { Name, TraySize }
+import ./names { Name }
+import ./sizes { TraySize }
 
 pub fn write(advice: Advice) -> Text {
   // If there are packs of fewer than 10 fruit, the report ends by naming just those, in order.

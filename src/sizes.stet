@@ -1,12 +1,11 @@
 // The sizes of tray that the exporter sells.
 import csv
-import unicode
+import ./names { Name }
 import ./sheet { Invalid }
 import ./weights { Band, Boundary }
 
 pub type Money = Decimal(2)
 pub type Price = Money where 0 < it <= 1_000_000_000
-pub type Name = Text where not it.is_empty(), "can't be blank"
 pub type FruitPerTray = Int where 1 <= it <= 10_000
 pub type TrayGrams = Int where it >= 1
 pub type Trays = Int where 0 <= it <= 1_000_000_000
@@ -41,12 +40,9 @@ Row is csv.Csv
 pub fn parse(text: Str) -> List<TraySize> {
   claim if succeeds { are_in_place(result) }
 
-  var sizes = List<TraySize>(), names = Set<Text>()
+  var sizes = List<TraySize>(), seen = Set<Text>()
   for row in sheet.rows<Row>(text) {
-    name = printed_name(row.size)
-    if name.is_empty() { fail Invalid { message: "a size's name can't be blank" } }
-    if names.has(name) { fail Invalid { message: "size {name} is listed twice" } }
-    names.add(name)
+    name = names.read_unique(row.size, edit seen, if_blank: "a size's name can't be blank")
     sizes.push(TraySize {
       name,
       count: row.count,
@@ -83,17 +79,6 @@ fn TraySize.place(self) -> (F64, (Int, Int), F64, Int, Int) {
 fn TraySize.rank(self) -> (Int, Money, Int, Money) {
   terms = @contract else Contract {}
   (-terms.min_trays, @price, -(terms.max_trays else Int.max_value()), -terms.extra_price)
-}
-
-// The report's columns are two spaces apart, so a name with a wider gap could pass for a name and a
-// mark. And names that differ only in what isn't printed would look like one size.
-pub fn printed_name(typed: Str) -> Text {
-  words = unicode.split_where(typed, c => c.is_space() or c.is_unsafe_to_print())
-  unicode.nfc(words.map(word => visible(word)).filter(word => not word.is_empty()).join(" "))
-}
-
-fn visible(word: Str) -> Text {
-  unicode.split_where(word, c => unicode.is_default_ignorable(c)).join("")
 }
 
 // The permitted fruit weight that comes nearest to filling a tray exactly. Ranges alone can't put
