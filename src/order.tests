@@ -1,16 +1,54 @@
 // The sizes' order on the line, as it comes from the sizes file and the contracts file together.
 import ./advice { Policy }
-import ./packhouse { Job }
+import ./packhouse { Job, line_names }
 import ./sample { Sample }
 import ./sizes { Contract, ExtraPrice, Price, TraySize }
 import ./weights { Band }
 
+test "sizes are ordered by the fruit that they need" {
+  expect line_names("big,30,3600,110,130,9\nsmall,36,3600,90,115,9\n") == "small big"
+  expect line_names("big,30,3600,50,200,9\nsmall,36,3600,90,115,9\n") == "small big"
+}
+
+test "a token promise doesn't put a size ahead of a lighter range" {
+  expect line_names("big,30,1,115,130,9\nsmall,36,3600,90,115,9\n") == "small big"
+}
+
+test "sizes that need the same fruit are ordered by their ranges, and then fullest first" {
+  expect line_names("a,36,3600,91,115,9\nc,30,3000,90,115,9\nb,18,1800,90,120,9\n") == "c b a"
+  expect line_names("a,18,1800,90,115,9\nb,36,3600,90,115,9\n") == "b a"
+}
+
+test "of two token promises in one range, the smaller for each fruit goes first" {
+  expect line_names("a,36,2880,90,115,9\nb,18,900,90,115,9\n") == "b a"
+}
+
+test "on drawn jobs, no size goes before one that needs lighter fruit" (seed: u64) {
+  line = Job.draw(seed).line()
+
+  // The weight of a full tray of the permitted fruit that comes nearest to the promise.
+  nearest = line.map(size => {
+    size.promised_grams.clamp(size.count * size.permitted.from, size.count * size.permitted.below)
+  })
+
+  for i in 1..line.size {
+    expect nearest[i - 1] * line[i].count <= nearest[i] * line[i - 1].count
+  }
+}
+
 // With so few values, sizes often tie on all but one of their terms.
 type Few = Int where 0 <= it <= 1
-type Pack = usual | other_count | other_promise | other_range
+type Pack { tray: Tray = :full, need: Few = 0, from: Few = 0, below: Few = 0 }
 type Cap { max_trays: Few, extra_price: Few }
 type Deal { min_trays: Few, cap: Cap? }
 type Buyer { price: Few, deal: Deal? }
+
+// A half tray needs the same fruit as a full one, and a short one makes the same promise.
+table Tray | count: Int | promised_for: Int {
+  full     | 36         | 36
+  half     | 18         | 18
+  short    | 35         | 36
+}
 
 fn Deal.contract(self) -> Contract {
   Contract {
@@ -20,14 +58,16 @@ fn Deal.contract(self) -> Contract {
   }
 }
 
+// The `usual` buyers all take one pack. A range that starts at 98 g gives both needs the same
+// nearest weight.
 fn job_for(usual: [Buyer], others: [(Pack, Buyer)], name_of: fn(Int) -> Int) -> Job {
   var offered = List<TraySize>()
-  for i, (pack, buyer) in usual.map(each => (Pack.usual, each)) + others {
+  for i, (pack, buyer) in usual.map(each => (Pack {}, each)) + others {
     offered.push(TraySize {
       name: "{name_of(i)}",
-      count: if pack is :other_count { 35 } else { 36 },
-      promised_grams: if pack is :other_promise { 3500 } else { 3550 },
-      permitted: Band { from: 96, below: if pack is :other_range { 107 } else { 106 } },
+      count: pack.tray.count,
+      promised_grams: pack.tray.promised_for * (98 - pack.need),
+      permitted: Band { from: 96 + 2 * pack.from, below: 106 + pack.below },
       price: Price.units(950 + 10 * buyer.price),
       contract: buyer.deal.map(deal => deal.contract()),
     })
@@ -42,12 +82,15 @@ fn job_for(usual: [Buyer], others: [(Pack, Buyer)], name_of: fn(Int) -> Int) -> 
   }
 }
 
-// Each size's terms and band, in their order on the line. No contract counts as a blank one.
-fn nameless_bands(job: Job) -> List<(TraySize, Band?)> {
-  job.advice().sizes.map(each => {
-    contract = each.size.contract else Contract {}
-    (TraySize { ..each.size, name: "any", contract }, each.verdict.band())
-  })
+// No contract counts as a blank one.
+fn nameless(size: TraySize) -> TraySize {
+  TraySize { ..size, name: "any", contract: size.contract else Contract {} }
+}
+
+test "in the sizes file alone, no size's place depends on its name" (all: [(Pack, Buyer); 6]) {
+  (named, renamed) = (job_for([], all, i => i), job_for([], all, i => 9 - i))
+  expect sizes.parse(named.sizes_csv()).map(size => nameless(size))
+    == sizes.parse(renamed.sizes_csv()).map(size => nameless(size))
 }
 
 test "a name never moves a boundary, with or without contracts" (
@@ -55,8 +98,9 @@ test "a name never moves a boundary, with or without contracts" (
   others: [(Pack, Buyer); 2],
 ) {
   set_time_limit(120s)
-  expect nameless_bands(job_for(usual, others, i => i))
-    == nameless_bands(job_for(usual, others, i => 9 - i))
+  (named, renamed) = (job_for(usual, others, i => i), job_for(usual, others, i => 9 - i))
+  expect named.advice().sizes.map(each => (nameless(each.size), each.verdict.band()))
+    == renamed.advice().sizes.map(each => (nameless(each.size), each.verdict.band()))
 }
 
 fn pack_of(size: TraySize) -> (Int, Int, Band) { (size.count, size.promised_grams, size.permitted) }
