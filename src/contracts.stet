@@ -1,6 +1,7 @@
 // Reads what the exporter has promised its buyers, and how many trays they'll take.
 import csv
 import ./names { Name }
+import ./order
 import ./sheet { Invalid }
 import ./sizes { Contract, ExtraPrice, TraySize, Trays }
 
@@ -19,7 +20,7 @@ pub fn parse(text: Str, listed: [TraySize]) -> List<TraySize> {
   }
 
   // Contracts only settle the order of sizes that share a place.
-  claim if succeeds { sizes.are_in_place(result) }
+  claim if succeeds { order.are_in_place(result) }
 
   prices = Map.of(listed, size => (Text(size.name), size.price))
   var contracts = Map<Text, Contract>(), seen = Set<Text>()
@@ -35,7 +36,7 @@ pub fn parse(text: Str, listed: [TraySize]) -> List<TraySize> {
   }
 
   if contracts.is_empty() { fail Invalid { message: "no contracts are listed" } }
-  sizes.in_line_order(listed.map(size => TraySize { ..size, contract: contracts.get(size.name) }))
+  order.on_the_line(listed.map(size => TraySize { ..size, contract: contracts.get(size.name) }))
 }
 
 fn Row.fault(self, price: sizes.Price) -> Str? {

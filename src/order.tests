@@ -1,4 +1,4 @@
-// The sizes' order on the line, as it comes from the sizes file and the contracts file together.
+// Tries the order as it comes from the sizes file and the contracts file together.
 import ./advice { Policy }
 import ./packhouse { Job, line_names }
 import ./sample { Sample }

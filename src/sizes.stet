@@ -1,6 +1,7 @@
 // The sizes of tray that the exporter sells.
 import csv
 import ./names { Name }
+import ./order
 import ./sheet { Invalid }
 import ./weights { Band, Boundary }
 
@@ -23,7 +24,10 @@ pub data TraySize {
   contract: Contract? = none,
 }
 
-pub fn TraySize.owed(self) -> Trays { @contract?.min_trays else 0 }
+// No contract counts as a blank one.
+pub fn TraySize.terms(self) -> Contract { @contract else Contract {} }
+
+pub fn TraySize.owed(self) -> Trays { @terms().min_trays }
 
 data Row {
   size: Name,
@@ -38,7 +42,7 @@ Row is csv.Csv
 
 // Returns the sizes from the lightest fruit to the heaviest, whatever the order of the rows.
 pub fn parse(text: Str) -> List<TraySize> {
-  claim if succeeds { are_in_place(result) }
+  claim if succeeds { order.are_in_place(result) }
 
   var sizes = List<TraySize>(), seen = Set<Text>()
   for row in sheet.rows<Row>(text) {
@@ -53,38 +57,5 @@ pub fn parse(text: Str) -> List<TraySize> {
   }
 
   if sizes.is_empty() { fail Invalid { message: "no sizes are listed" } }
-  in_line_order(sizes)
+  order.on_the_line(sizes)
 }
-
-// A name only orders sizes whose terms and contracts are all the same, so it can't move a boundary.
-pub fn in_line_order(sizes: [TraySize]) -> List<TraySize> {
-  claim is_permutation(result, sizes)
-  claim are_in_place(result)
-
-  sizes.sorted_by(size => (size.place(), size.rank(), size.name[..]))
-}
-
-pub spec fn are_in_place(line: [TraySize]) -> Bool {
-  every i in 1..line.size { not (line[i].place() < line[i - 1].place()) }
-}
-
-// Only sizes with the same count, promise and range share a place. A fuller tray evens out lighter
-// fruit, so it goes first.
-fn TraySize.place(self) -> (F64, (Int, Int), F64, Int, Int) {
-  range = (Int(@permitted.from), Int(@permitted.below))
-  (@ideal_grams(), range, @needed_grams(), -@count, @promised_grams)
-}
-
-// Orders the sizes that share a place.
-fn TraySize.rank(self) -> (Int, Money, Int, Money) {
-  terms = @contract else Contract {}
-  (-terms.min_trays, @price, -(terms.max_trays else Int.max_value()), -terms.extra_price)
-}
-
-// The permitted fruit weight that comes nearest to filling a tray exactly. Ranges alone can't put
-// sizes in order, since one may lie inside another.
-fn TraySize.ideal_grams(self) -> F64 {
-  @needed_grams().clamp(F64(@permitted.from), F64(@permitted.below))
-}
-
-fn TraySize.needed_grams(self) -> F64 { F64(@promised_grams) / F64(@count) }
