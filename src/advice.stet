@@ -1,18 +1,16 @@
 // Decides which sizes to pack, and from which readings.
 part proofs/advice
 
-import big { Integer }
-import ./crop { Answers, Crop, Estimate, Percent, Risk, ScaleError, python_gives, whole_crop }
+import ./crop { Answers, Crop, Estimate, Percent, Risk, ScaleError, python_gives }
 import ./grader
+import ./pricing { LotFruit, WholeTrays, whole_trays }
 import ./rules { is_no_better, keeps_rules, total_earnings, total_shortfall }
 import ./sample { Sample }
 import ./search { Candidate, Pick }
-import ./sizes { Money, TraySize, Trays }
+import ./sizes { TraySize, Trays }
 import ./weights { Band, Step }
 
 pub type RiskLimit = Percent where 0 < it < 100
-pub type LotFruit = Int where it >= 1
-pub type WholeTrays = Int where it >= 0
 
 pub data Policy { max_risk: RiskLimit, min_sampled: Size, step: Step = 1 }
 
@@ -299,39 +297,7 @@ fn reason_if_left_out(crop: Crop, size: TraySize, least_risk: Risk?, policy: Pol
 fn candidate(size: TraySize, band: Band, estimate: Estimate, lot: LotFruit) -> Candidate {
   giveaway = i128(estimate.surplus_mg) * estimate.share / size.count
   filled = min(whole_trays(size, estimate, lot), size.owed())
-  Candidate { band, estimate, filled, value: lot_value(size, estimate, lot), giveaway }
-}
-
-// A fruit's price is kept to this fraction of a cent. It's rounded before it's multiplied, so that
-// sizes which pay the same for a fruit tie exactly, and the giveaway decides between them.
-const price_precision = 1_000_000_000
-
-// What a band earns, exactly enough to find ties. The largest lots and prices would overflow an
-// i128.
-fn lot_value(size: TraySize, estimate: Estimate, lot: LotFruit) -> Integer {
-  claim result.value() == rules.earnings(size, estimate, lot)
-
-  if size.contract is some(contract)
-      and contract.max_trays is some(most)
-      and whole_trays(size, estimate, lot) >= most {
-    // This part isn't rounded, so that sizes whose buyers pay the same in all tie exactly too.
-    premium =
-      i128(size.price.units - contract.extra_price.units) * most * price_precision * whole_crop
-    return value_at(contract.extra_price, size, estimate, lot).add(Integer.from_i128(premium))
-  }
-
-  value_at(size.price, size, estimate, lot)
-}
-
-fn value_at(price: Money, size: TraySize, estimate: Estimate, lot: LotFruit) -> Integer {
-  fruit_price = i128(price.units) * price_precision / size.count
-  Integer.from_i128(fruit_price * estimate.share).mul_int(lot)
-}
-
-fn whole_trays(size: TraySize, estimate: Estimate, lot: LotFruit) -> WholeTrays {
-  claim result == rules.whole_trays(size, estimate, lot)
-
-  Int(i128(estimate.share) * lot / (whole_crop * size.count))
+  Candidate { band, estimate, filled, value: pricing.search_value(size, estimate, lot), giveaway }
 }
 
 // `free_pick` is what the size would be given with every minimum at 0.

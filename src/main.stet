@@ -2,9 +2,10 @@
 import cli
 import io
 import system
-import ./advice { LotFruit, Policy, RiskLimit }
+import ./advice { Policy, RiskLimit }
 import ./contracts
 import ./crop { ScaleError }
+import ./pricing { LotFruit }
 import ./report
 import ./sample
 import ./sheet

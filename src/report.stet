@@ -1,9 +1,10 @@
 // Words the advice for the packhouse.
 import unicode
-import ./advice { Advice, LotFruit, Reason, SizeAdvice, Verdict }
-import ./crop { Estimate, whole_crop }
+import ./advice { Advice, Reason, SizeAdvice, Verdict }
+import ./crop { whole_crop }
 import ./grader { Setting }
 import ./names { Name }
+import ./pricing { LotFruit, Yield }
 import ./sizes { TraySize }
 
 pub fn write(advice: Advice) -> Text {
@@ -49,36 +50,9 @@ fn mark(advised: SizeAdvice) -> List<Text> {
   if advised.is_uncertain { ["uncertain"] } else { [] }
 }
 
-// What a lot is expected to give, in one size or in all of them.
-type Yield { share: Int = 0, trays: F64 = 0.0, surplus_kg: F64 = 0.0, value: F64 = 0.0 }
-
-fn Yield.of(size: TraySize, estimate: Estimate, lot: LotFruit) -> Yield {
-  trays = F64(lot) * F64(estimate.share) / F64(whole_crop) / F64(size.count)
-  Yield {
-    share: estimate.share,
-    trays,
-    surplus_kg: trays * F64(estimate.surplus_mg) / 1e6,
-    value: value_of(size, trays),
-  }
-}
-
-fn value_of(size: TraySize, trays: F64) -> F64 {
-  if size.contract is some(contract) and contract.max_trays is some(most) and trays > F64(most) {
-    F64(most) * F64(size.price) + (trays - F64(most)) * F64(contract.extra_price)
-  } else {
-    trays * F64(size.price)
-  }
-}
-
-fn Yield.add(edit self, other: Yield) {
-  @share += other.share
-  @trays += other.trays
-  @surplus_kg += other.surplus_kg
-  @value += other.value
-}
-
-fn Yield.row(self, label: Str) -> List<Text> {
-  [label, percent(@share), @trays.to_fixed(1), @value.to_fixed(2), @surplus_kg.to_fixed(1)]
+fn yield_row(label: Str, expected: Yield) -> List<Text> {
+  Yield { share, trays, value, surplus_kg } = expected
+  [label, percent(share), trays.to_fixed(1), value.to_fixed(2), surplus_kg.to_fixed(1)]
 }
 
 fn percent(share: Int) -> Text { "{(100.0 * F64(share) / F64(whole_crop)).to_fixed(1)}%" }
@@ -99,10 +73,10 @@ fn packout(advice: Advice) -> Text {
       "{advised.sampled}",
     ]
 
-    rows.push(expected.row(advised.size.name) + details + mark(advised))
+    rows.push(yield_row(advised.size.name, expected) + details + mark(advised))
   }
 
-  rows.push(total.row("Packed"))
+  rows.push(yield_row("Packed", total))
   rows.push(["Rejects", percent(whole_crop - total.share)])
   "EXPECTED FROM {advice.lot.with_commas()} FRUIT\n{figures_table(rows)}"
 }

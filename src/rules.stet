@@ -1,7 +1,8 @@
 // What the packhouse's rules mean, for the claims in advice.stet. None of this is ever run.
-import ./advice { LotFruit, Policy, Reason, RiskLimit }
+import ./advice { Policy, Reason, RiskLimit }
 import ./crop { Answers, Estimate, Risk }
 import ./grader
+import ./pricing { LotFruit }
 import ./sizes { TraySize }
 import ./weights { Band, Step }
 
