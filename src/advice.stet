@@ -1,9 +1,9 @@
 // Decides which sizes to pack, and from which readings.
 part proofs/advice
 
-import ./crop { Answers, Crop, Estimate, Percent, Risk, ScaleError, python_gives }
+import ./crop { Answers, Crop, Estimate, Percent, Risk, ScaleError, python_gives, whole_crop }
 import ./grader
-import ./pricing { LotFruit, WholeTrays, whole_trays }
+import ./pricing { LotFruit, WholeTrays, Yield, whole_trays }
 import ./rules { is_no_better, keeps_rules, total_earnings, total_shortfall }
 import ./sample { Sample }
 import ./search { Candidate, Pick }
@@ -27,6 +27,10 @@ pub fn Verdict.band(self) -> Band? {
   if self is :pack(band, _) { band } else { none }
 }
 
+fn Verdict.expected(self, size: TraySize, lot: LotFruit) -> Yield {
+  if self is :pack(_, estimate) { Yield.of(size, estimate, lot) } else { Yield {} }
+}
+
 pub data SizeAdvice {
   size: TraySize,
   verdict: Verdict,
@@ -36,6 +40,12 @@ pub data SizeAdvice {
   sampled: Size,
   sampled_trays: WholeTrays,  // what the lot would give if it were just like the sample
   is_uncertain: Bool,
+}
+
+pub fn SizeAdvice.expected(self, lot: LotFruit) -> Yield { @verdict.expected(@size, lot) }
+
+pub fn SizeAdvice.extra_trays(self) -> WholeTrays {
+  if @size.terms().max_trays is some(most) { max(@whole_trays - most, 0) } else { 0 }
 }
 
 pub fn SizeAdvice.shortfall(self) -> Trays { max(@size.owed() - @whole_trays, 0) }
@@ -92,6 +102,23 @@ pub fn Advice.settings(self) -> List<grader.Setting> {
 }
 
 pub fn Advice.shortfall(self) -> Int { @sizes.sum(advised => advised.shortfall()) }
+
+// What all the sizes are expected to give together.
+pub fn Advice.packed(self) -> Yield {
+  var total = Yield {}
+  for advised in @sizes { total.add(advised.expected(@lot)) }
+  total
+}
+
+pub fn Advice.rejected_share(self) -> Int { whole_crop - @packed().share }
+
+pub fn Advice.cost_of_minimums(self) -> F64 {
+  value = @sizes.sum(each => each.expected(@lot).value)
+  without_minimums = @sizes.sum(each => each.without_minimums.expected(each.size, @lot).value)
+
+  // The minimums never add earnings, but rounding could make it look so where two plans tie.
+  if without_minimums > value { without_minimums - value } else { 0.0 }
+}
 
 spec fn Advice.bands_without_minimums(self) -> [Band?] {
   @sizes.map(advised => advised.without_minimums.band())

@@ -1,11 +1,11 @@
-// Words the advice for the packhouse.
+// Words the advice for the packhouse. Every figure is worked out by the advice, and only shown
+// here.
 import unicode
-import ./advice { Advice, Reason, SizeAdvice, Verdict }
+import ./advice { Advice, Reason, SizeAdvice }
 import ./crop { whole_crop }
 import ./grader { Setting }
 import ./names { Name }
-import ./pricing { LotFruit, Yield }
-import ./sizes { TraySize }
+import ./pricing { Yield }
 
 pub fn write(advice: Advice) -> Text {
   // If there are packs of fewer than 10 fruit, the report ends by naming just those, in order.
@@ -58,26 +58,23 @@ fn yield_row(label: Str, expected: Yield) -> List<Text> {
 fn percent(share: Int) -> Text { "{(100.0 * F64(share) / F64(whole_crop)).to_fixed(1)}%" }
 
 fn packout(advice: Advice) -> Text {
-  var total = Yield {}
   var rows: List<List<Text>> = [
     ["Size", "Fruit", "Trays", "Value", "Surplus kg", "g/tray", "Light", "Sampled"],
   ]
 
   for advised in advice.sizes {
     :pack(_, estimate) = advised.verdict else continue
-    expected = Yield.of(advised.size, estimate, advice.lot)
-    total.add(expected)
     details: List<Text> = [
       (F64(estimate.surplus_mg) / 1000.0).to_fixed(0),
       "{estimate.light_risk()}%",
       "{advised.sampled}",
     ]
 
-    rows.push(yield_row(advised.size.name, expected) + details + mark(advised))
+    rows.push(yield_row(advised.size.name, advised.expected(advice.lot)) + details + mark(advised))
   }
 
-  rows.push(yield_row("Packed", total))
-  rows.push(["Rejects", percent(whole_crop - total.share)])
+  rows.push(yield_row("Packed", advice.packed()))
+  rows.push(["Rejects", percent(advice.rejected_share())])
   "EXPECTED FROM {advice.lot.with_commas()} FRUIT\n{figures_table(rows)}"
 }
 
@@ -93,21 +90,20 @@ fn contracts(advice: Advice) -> Text {
   var rows: List<List<Text>> = [["Size", "Min", "Max", "Whole trays", "Short", "Extra", "Possible"]]
   for advised in advice.sizes {
     contract = advised.size.contract else continue
-    extra = if contract.max_trays is some(most) { max(advised.whole_trays - most, 0) } else { 0 }
     cells: List<Text> = [
       advised.size.name,
       "{contract.min_trays}",
       if contract.max_trays is some(most) { "{most}" } else { "-" },
       "{advised.whole_trays}",
       "{advised.shortfall()}",
-      "{extra}",
+      "{advised.extra_trays()}",
       "{advised.possible_trays}",
     ]
 
     rows.push(cells + mark(advised))
   }
 
-  cost = cost_of_minimums(advice).to_fixed(2)
+  cost = advice.cost_of_minimums().to_fixed(2)
   "CONTRACTS\n{figures_table(rows)}The minimums cost {cost} in value.\n{shortfall_warnings(advice)}"
 }
 
@@ -120,18 +116,6 @@ fn shortfall_warnings(advice: Advice) -> Text {
   }
 
   text
-}
-
-fn cost_of_minimums(advice: Advice) -> F64 {
-  free = advice.sizes.sum(each => verdict_value(each.size, each.without_minimums, advice.lot))
-  bound = advice.sizes.sum(each => verdict_value(each.size, each.verdict, advice.lot))
-
-  // The minimums never add earnings, but rounding could make it look so where two plans tie.
-  if free > bound { free - bound } else { 0.0 }
-}
-
-fn verdict_value(size: TraySize, verdict: Verdict, lot: LotFruit) -> F64 {
-  if verdict is :pack(_, estimate) { Yield.of(size, estimate, lot).value } else { 0.0 }
 }
 
 fn skipped(advice: Advice) -> Text {

@@ -5,7 +5,7 @@ import ./command { Files }
 import ./crop { Crop }
 import ./packhouse { Job }
 import ./sample { Sample }
-import ./sizes { Contract }
+import ./sizes { Contract, TraySize }
 import ./weights { Band }
 
 type Row = List<Text>
