@@ -1,5 +1,4 @@
-// Words the advice for the packhouse. Every figure is worked out by the advice, and only shown
-// here.
+// Words the advice for the packhouse. The advice works out every figure, and this shows them.
 import unicode
 import ./advice { Advice, Reason, SizeAdvice }
 import ./crop { whole_crop }
@@ -14,14 +13,8 @@ pub fn write(advice: Advice) -> Text {
     result.ends_with(check_weigh(small.map(advised => advised.size.name)))
   }
 
-  sections = [
-    settings(advice),
-    packout(advice),
-    contracts(advice),
-    skipped(advice),
-    footnotes(advice),
-  ]
-  sections.filter(section => not section.is_empty()).join("\n") + small_pack_warning(advice)
+  tables = [settings(advice), packout(advice), contracts(advice), skipped(advice)]
+  tables.filter(each => not each.is_empty()).join("\n") + "\n" + footnotes(advice)
 }
 
 fn settings(advice: Advice) -> Text {
@@ -152,7 +145,7 @@ fn footnotes(advice: Advice) -> Text {
     text += "From light to heavy, the sizes are kept in this order: {order}.\n"
   }
 
-  text
+  text + small_pack_warning(advice)
 }
 
 // Fewer fruit than this don't add up to the bell curve that a risk is estimated from.
