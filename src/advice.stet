@@ -246,16 +246,25 @@ pub fn advise(
     reasons.push(reason_if_left_out(crop, size, least_risk, policy))
   }
 
-  picks = search.best_plan(candidates, :minimums_first)
-  free_picks = search.best_by_value(candidates, picks)
+  plans = search.best_plans(candidates)
   advised = List.filled_by(sizes.size, i => {
-    size_advice(sizes[i], candidates[i], reasons[i], picks[i], free_picks[i], sample, policy, lot)
+    size_advice(
+      sizes[i],
+      candidates[i],
+      reasons[i],
+      plans.with_minimums[i],
+      plans.without_minimums[i],
+      sample,
+      policy,
+      lot,
+    )
   })
 
   advice = Advice { policy, lot, sizes: advised }
   spec bands = advice.bands()
-  spec free_bands = advice.bands_without_minimums()
-  prove are_bands_of(bands, picks) and are_bands_of(free_bands, free_picks)
+  spec bands_without_minimums = advice.bands_without_minimums()
+  prove are_bands_of(bands, plans.with_minimums)
+    and are_bands_of(bands_without_minimums, plans.without_minimums)
   prove every answers: Answers {
     if python_gives(answers) { are_surveys(candidates, sizes, policy, lot, answers) }
   }
@@ -268,8 +277,11 @@ pub fn advise(
     shortfalls_add_up(advice, sizes, answers)
   }
 
-  proof none_do_better(sizes, bands, picks, candidates, :minimums_first, policy, lot)
-  proof none_do_better(sizes, free_bands, free_picks, candidates, :value_only, policy, lot)
+  proof none_do_better(sizes, bands, plans.with_minimums, candidates, :with_minimums, policy, lot)
+  proof none_do_better(
+    sizes, bands_without_minimums, plans.without_minimums, candidates, :without_minimums, policy,
+    lot,
+  )
 
   advice
 }
@@ -327,19 +339,19 @@ fn candidate(size: TraySize, band: Band, estimate: Estimate, lot: LotFruit) -> C
   Candidate { band, estimate, filled, value: pricing.search_value(size, estimate, lot), giveaway }
 }
 
-// `free_pick` is what the size would be given with every minimum at 0.
 fn size_advice(
   size: TraySize,
   offers: [Candidate],
   reason: Reason,
   pick: Pick,
-  free_pick: Pick,
+  pick_without_minimums: Pick,
   sample: Sample,
   policy: Policy,
   lot: LotFruit,
 ) -> SizeAdvice {
   claim result.size == size
-  claim result.verdict.band() == pick?.band and result.without_minimums.band() == free_pick?.band
+  claim result.verdict.band() == pick?.band
+    and result.without_minimums.band() == pick_without_minimums?.band
   claim if result.verdict is :pack(band, estimate) {
     pick is some(chosen) and chosen.band == band and chosen.estimate == estimate
   }
@@ -351,13 +363,13 @@ fn size_advice(
     }
   }
 
-  gives_way = pick is none and free_pick is not none
+  gives_way = pick is none and pick_without_minimums is not none
   verdict = if gives_way { Verdict.skip(:gives_way) } else { verdict_for(pick, reason) }
   sampled = sample.count_in(verdict.band() else size.permitted)
   SizeAdvice {
     size,
     verdict,
-    without_minimums: verdict_for(free_pick, reason),
+    without_minimums: verdict_for(pick_without_minimums, reason),
     whole_trays: if pick is some(chosen) { whole_trays(size, chosen.estimate, lot) } else { 0 },
     possible_trays: most_trays(size, offers, lot),
     sampled,

@@ -13,8 +13,8 @@ pub data Candidate {
   giveaway: i128,
 }
 
-// Whether filling the trays that are owed comes before any value, or counts for nothing.
-pub type Aim = minimums_first | value_only
+// Whether filling the trays that are owed comes before any value, or every minimum counts as 0.
+pub type Aim = with_minimums | without_minimums
 
 // What one size is given, or none if it isn't packed.
 pub type Pick = Candidate?
@@ -50,7 +50,7 @@ spec fn Score.plus(self, pick: Pick) -> Score {
 }
 
 pub spec fn Score.is_at_most(self, other: Score, aim: Aim) -> Bool {
-  if aim is :minimums_first and @filled != other.filled { return @filled < other.filled }
+  if aim is :with_minimums and @filled != other.filled { return @filled < other.filled }
   @value <= other.value
 }
 
@@ -60,8 +60,25 @@ pub spec fn is_best(picks: [Pick], candidates: [List<Candidate>], aim: Aim) -> B
   }
 }
 
+// The best plan for each aim.
+pub data Plans { with_minimums: List<Pick>, without_minimums: List<Pick> }
+
 // `candidates` has a list for each size, from the lightest size to the heaviest.
-pub fn best_plan(candidates: [List<Candidate>], aim: Aim = :minimums_first) -> List<Pick> {
+pub fn best_plans(candidates: [List<Candidate>]) -> Plans {
+  claim is_best(result.with_minimums, candidates, :with_minimums)
+  claim is_best(result.without_minimums, candidates, :without_minimums)
+
+  with_minimums = best_plan(candidates, :with_minimums)
+
+  // If nothing that's owed can be filled, a second search would find the same plan.
+  if not candidates.any(offers => offers.any(each => each.filled > 0)) {
+    return Plans { with_minimums, without_minimums: with_minimums }
+  }
+
+  Plans { with_minimums, without_minimums: best_plan(candidates, :without_minimums) }
+}
+
+fn best_plan(candidates: [List<Candidate>], aim: Aim) -> List<Pick> {
   claim is_best(result, candidates, aim)
 
   // best[grams] is the best plan for the sizes so far that only takes readings below `grams`.
@@ -69,19 +86,6 @@ pub fn best_plan(candidates: [List<Candidate>], aim: Aim = :minimums_first) -> L
   for done in 0..candidates.size { best = with_next_size(best, candidates[..done + 1], aim) }
 
   best[max_grams].picks
-}
-
-// The plan that's worth the most. If nothing that's owed can be filled, `best` is that already.
-pub fn best_by_value(candidates: [List<Candidate>], best: [Pick]) -> List<Pick> {
-  proved require is_best(best, candidates, :minimums_first)
-
-  claim is_best(result, candidates, :value_only)
-
-  if candidates.any(offers => offers.any(each => each.filled > 0)) {
-    return best_plan(candidates, :value_only)
-  }
-
-  copy best
 }
 
 // A plan for the lightest few sizes, with its totals.
@@ -99,7 +103,7 @@ spec fn Draft.score(self) -> Score { Score { filled: @filled, value: @value.valu
 // Where plans score and give away the same, they differ in weights at which no fruit is expected.
 // The higher boundaries win, since a stray fruit then makes its tray heavy and not light.
 fn Draft.beats(self, other: Draft, aim: Aim) -> Bool {
-  if aim is :minimums_first and @filled != other.filled { return @filled > other.filled }
+  if aim is :with_minimums and @filled != other.filled { return @filled > other.filled }
   if @value != other.value { return @value.compare(other.value) > 0 }
   if @giveaway != other.giveaway { return @giveaway < other.giveaway }
   @boundary_sum > other.boundary_sum

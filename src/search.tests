@@ -11,28 +11,35 @@ fn offer(from: Int, below: Int, value: Int, giveaway: Int = 0, filled: Trays = 0
 
 fn Candidate.worth(self) -> i128 { @value.to_i128() else panic("these values are small") }
 
+// Nothing is owed, so both aims have the same plan.
+fn plan(candidates: [List<Candidate>]) -> List<Pick> {
+  plans = best_plans(candidates)
+  expect plans.without_minimums == plans.with_minimums
+  plans.with_minimums
+}
+
 test "a size gives up its best band if that leaves more for the next" {
   (wide, narrow, next) = (offer(80, 100, 10), offer(80, 90, 6), offer(90, 110, 5))
-  expect best_plan([[wide, narrow], [next]]) == [narrow, next]
+  expect plan([[wide, narrow], [next]]) == [narrow, next]
 }
 
 test "a size with no candidates is left out, and its neighbours are kept" {
   (lightest, heaviest) = (offer(1, 2, 1), offer(999, 1000, 1))
-  expect best_plan([[lightest], [], [heaviest]]) == [lightest, none, heaviest]
-  expect best_plan([]).is_empty()
+  expect plan([[lightest], [], [heaviest]]) == [lightest, none, heaviest]
+  expect plan([]).is_empty()
 }
 
 test "a tie goes to the least giveaway, and then to the higher boundaries" {
-  expect best_plan([[offer(80, 90, 5, 1), offer(85, 95, 5, 2)]]) == [offer(80, 90, 5, 1)]
-  expect best_plan([[offer(80, 90, 5), offer(85, 95, 5), offer(80, 95, 5)]]) == [offer(85, 95, 5)]
-  expect best_plan([[offer(80, 90, 5), offer(80, 95, 5)]]) == [offer(80, 95, 5)]
-  expect best_plan([[offer(80, 95, 5), offer(85, 90, 5), offer(82, 95, 5)]]) == [offer(82, 95, 5)]
+  expect plan([[offer(80, 90, 5, 1), offer(85, 95, 5, 2)]]) == [offer(80, 90, 5, 1)]
+  expect plan([[offer(80, 90, 5), offer(85, 95, 5), offer(80, 95, 5)]]) == [offer(85, 95, 5)]
+  expect plan([[offer(80, 90, 5), offer(80, 95, 5)]]) == [offer(80, 95, 5)]
+  expect plan([[offer(80, 95, 5), offer(85, 90, 5), offer(82, 95, 5)]]) == [offer(82, 95, 5)]
 }
 
-test "one tray that's owed outweighs any value, unless only value is the aim" {
+test "one tray that's owed outweighs any value, except in the plan without the minimums" {
   (dear, owed) = (offer(80, 100, 1_000_000), offer(90, 110, 0, filled: 1))
-  expect best_plan([[dear], [owed]], :minimums_first) == [none, owed]
-  expect best_plan([[dear], [owed]], :value_only) == [dear, none]
+  expect best_plans([[dear], [owed]])
+    == Plans { with_minimums: [none, owed], without_minimums: [dear, none] }
 }
 
 // With so few values, bands often overlap, touch and tie.
@@ -40,7 +47,7 @@ type Few = Int where 1 <= it <= 4
 type Offer { size: Few, from: Few, width: Few, filled: Few, value: Few, giveaway: Few }
 
 fn Candidate.credit(self, aim: Aim) -> Int {
-  if aim is :value_only { 0 } else { @filled }
+  if aim is :without_minimums { 0 } else { @filled }
 }
 
 // Tries every plan, and returns the best one's filled trays, value and negated giveaway.

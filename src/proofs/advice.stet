@@ -198,8 +198,8 @@ proof fn none_do_better(
       if are_surveys(candidates, sizes, policy, lot, answers)
           and keeps_rules(sizes, rival, policy, answers) {
         match aim {
-          :minimums_first => is_no_better(sizes, rival, bands, lot, answers)
-          :value_only =>
+          :with_minimums => is_no_better(sizes, rival, bands, lot, answers)
+          :without_minimums =>
             total_earnings(sizes, rival, lot, answers) <= total_earnings(sizes, bands, lot, answers)
         }
       }
