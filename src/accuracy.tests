@@ -1,9 +1,10 @@
 // Sets Python's estimates beside trays that are packed one by one, where the estimates are weakest.
 // The samples are evenly spaced through the crop, so a miss is the method's and not bad luck.
 import random
-import ./advice { Policy }
+import ./advice
 import ./crop { Crop, Estimate, whole_crop }
 import ./orchard { Orchard }
+import ./policy { Policy }
 import ./sample { Sample }
 import ./sizes { TraySize }
 import ./weights { Band, FruitGrams }

@@ -1,27 +1,20 @@
 // Decides which sizes to pack, and from which readings.
 part proofs/advice
 
-import ./crop { Answers, Crop, Estimate, Percent, Risk, ScaleError, python_gives, whole_crop }
+import ./crop { Answers, Crop, Estimate, ScaleError, python_gives, whole_crop }
 import ./grader
+import ./policy { Policy }
 import ./pricing { LotFruit, WholeTrays, Yield, whole_trays }
-import ./rules { is_no_better, keeps_rules, total_earnings, total_shortfall }
+import ./rules {
+  is_allowed, is_no_better, keeps_rules, total_earnings, total_shortfall, was_estimated,
+}
 import ./sample { Sample }
-import ./search { Candidate, Pick }
+import ./search { Candidate, Pick, Plans }
 import ./sizes { TraySize, Trays }
-import ./weights { Band, Step }
-
-pub type RiskLimit = Percent where 0 < it < 100
-
-pub data Policy { max_risk: RiskLimit, min_sampled: Size, step: Step = 1 }
+import ./survey { Reason, Survey, are_true_offers, offers_every_safe_band }
+import ./weights { Band }
 
 pub type Verdict = pack(Band, Estimate) | skip(Reason)
-
-pub type Reason =
-  | no_fruit
-  | no_fruit_on_step
-  | too_risky(least: Risk)
-  | others_earn_more
-  | gives_way
 
 pub fn Verdict.band(self) -> Band? {
   if self is :pack(band, _) { band } else { none }
@@ -68,19 +61,6 @@ pub type Advice {
   }
 
   claim grader.are_in_order(@sizes.map(advised => advised.verdict.band()))
-
-spec fn is_allowed(size: TraySize, band: Band, estimate: Estimate, policy: Policy) -> Bool {
-  rules.is_within(estimate, policy.max_risk) and rules.is_settable(size, band, policy.step)
-}
-
-spec fn was_estimated(size: TraySize, band: Band, estimate: Estimate) -> Bool {
-  any Crop.estimate(_, asked, count, promised_grams) returned some(answer) {
-    asked == band
-      and count == size.count
-      and promised_grams == size.promised_grams
-      and answer == estimate
-  }
-}
 
 pub fn Advice.bands(self) -> List<Band?> {
   claim result.size == @sizes.size
@@ -221,53 +201,14 @@ pub fn advise(
   }
 
   crop = Crop.fit(sample.weights, scale_error)
-  var candidates = List<List<Candidate>>(), reasons = List<Reason>()
-  for done, size in sizes {
-    invariant candidates.size == done and reasons.size == done and not reasons.has(:gives_way)
-    invariant every i in 0..done {
-      every each in candidates[i] { was_estimated(sizes[i], each.band, each.estimate) }
-    }
-
-    invariant every i in 0..done {
-      every each in candidates[i] { is_allowed(sizes[i], each.band, each.estimate, policy) }
-    }
-
-    invariant every answers: Answers {
-      if python_gives(answers) {
-        every i in 0..done {
-          offers_every_safe_band(candidates[i], sizes[i], policy, lot, answers)
-            and rules.is_true_of(reasons[i], sizes[i], policy, answers)
-        }
-      }
-    }
-
-    (safe, least_risk) = survey(crop, size, policy, lot)
-    candidates.push(safe)
-    reasons.push(reason_if_left_out(crop, size, least_risk, policy))
-  }
-
-  plans = search.best_plans(candidates)
-  advised = List.filled_by(sizes.size, i => {
-    size_advice(
-      sizes[i],
-      candidates[i],
-      reasons[i],
-      plans.with_minimums[i],
-      plans.without_minimums[i],
-      sample,
-      policy,
-      lot,
-    )
-  })
-
+  survey = Survey.of(crop, sizes, policy, lot)
+  plans = search.best_plans(survey.candidates)
+  advised = List.filled_by(sizes.size, i => size_advice(i, survey, plans, sample))
   advice = Advice { policy, lot, sizes: advised }
   spec bands = advice.bands()
   spec bands_without_minimums = advice.bands_without_minimums()
   prove are_bands_of(bands, plans.with_minimums)
     and are_bands_of(bands_without_minimums, plans.without_minimums)
-  prove every answers: Answers {
-    if python_gives(answers) { are_surveys(candidates, sizes, policy, lot, answers) }
-  }
 
   prove every answers: Answers {
     if python_gives(answers) {
@@ -277,112 +218,42 @@ pub fn advise(
     shortfalls_add_up(advice, sizes, answers)
   }
 
-  proof none_do_better(sizes, bands, plans.with_minimums, candidates, :with_minimums, policy, lot)
-  proof none_do_better(
-    sizes, bands_without_minimums, plans.without_minimums, candidates, :without_minimums, policy,
-    lot,
-  )
+  proof none_do_better(bands, plans.with_minimums, :with_minimums, survey)
+  proof none_do_better(bands_without_minimums, plans.without_minimums, :without_minimums, survey)
 
   advice
 }
 
-// Estimates every band that the size permits and the grader can be set to. Returns those that are
-// safe enough, and the least risk of any, which is none if no band has fruit.
-fn survey(crop: Crop, size: TraySize, policy: Policy, lot: LotFruit) -> (List<Candidate>, Risk?) {
-  claim every each in result.0 { is_allowed(size, each.band, each.estimate, policy) }
-  claim every each in result.0 { was_estimated(size, each.band, each.estimate) }
-  claim every answers: Answers {
-    if python_gives(answers) {
-      offers_every_safe_band(result.0, size, policy, lot, answers)
-        and rules.is_least_risk(result.1, size, policy.step, answers)
-    }
-  }
-
-  var safe = List<Candidate>(), least_risk: Risk? = none
-  for from in size.permitted.from..size.permitted.below {
-    for below in from + 1..size.permitted.below + 1 {
-      invariant every answers: Answers {
-        if python_gives(answers) {
-          offers_bands_before(from, below, safe, size, policy, lot, answers)
-            and is_least_before(from, below, least_risk, size, policy.step, answers)
-        }
-      }
-
-      // Rounding a band after it's chosen could take it over the risk limit, or out of its range.
-      band = Band { from, below }
-      if not band.is_on(policy.step) { continue }
-
-      estimate = crop.estimate(band, size.count, size.promised_grams) else continue
-      least_risk = min(least_risk else 100, estimate.light_risk())
-      if estimate.light_risk() <= policy.max_risk {
-        safe.push(candidate(size, band, estimate, lot))
-      }
-    }
-  }
-
-  (safe, least_risk)
-}
-
-fn reason_if_left_out(crop: Crop, size: TraySize, least_risk: Risk?, policy: Policy) -> Reason {
-  if least_risk is some(least) {
-    return if least > policy.max_risk { :too_risky(least) } else { :others_earn_more }
-  }
-
-  // No band on the step has fruit, but those may cover only part of the range, or none of it.
-  whole_range = crop.estimate(size.permitted, size.count, size.promised_grams)
-  if whole_range is none { :no_fruit } else { :no_fruit_on_step }
-}
-
-fn candidate(size: TraySize, band: Band, estimate: Estimate, lot: LotFruit) -> Candidate {
-  giveaway = i128(estimate.surplus_mg) * estimate.share / size.count
-  filled = min(whole_trays(size, estimate, lot), size.owed())
-  Candidate { band, estimate, filled, value: pricing.search_value(size, estimate, lot), giveaway }
-}
-
-fn size_advice(
-  size: TraySize,
-  offers: [Candidate],
-  reason: Reason,
-  pick: Pick,
-  pick_without_minimums: Pick,
-  sample: Sample,
-  policy: Policy,
-  lot: LotFruit,
-) -> SizeAdvice {
-  claim result.size == size
-  claim result.verdict.band() == pick?.band
-    and result.without_minimums.band() == pick_without_minimums?.band
+// The advice for the size at position `i` on the line.
+fn size_advice(i: Size, survey: Survey, plans: Plans, sample: Sample) -> SizeAdvice {
+  claim result.size == survey.sizes[i]
+  claim result.verdict.band() == plans.with_minimums[i]?.band
+    and result.without_minimums.band() == plans.without_minimums[i]?.band
   claim if result.verdict is :pack(band, estimate) {
-    pick is some(chosen) and chosen.band == band and chosen.estimate == estimate
+    plans.with_minimums[i] is some(chosen) and chosen.band == band and chosen.estimate == estimate
   }
 
   claim every answers: Answers {
-    if offers_every_safe_band(offers, size, policy, lot, answers)
-        and (every each in offers { is_allowed(size, each.band, each.estimate, policy) }) {
-      rules.is_most_trays(result.possible_trays, size, policy, lot, answers)
+    if survey.is_complete(answers) {
+      rules.is_most_trays(result.possible_trays, result.size, survey.policy, survey.lot, answers)
     }
   }
 
-  gives_way = pick is none and pick_without_minimums is not none
-  verdict = if gives_way { Verdict.skip(:gives_way) } else { verdict_for(pick, reason) }
+  (size, lot, pick) = (survey.sizes[i], survey.lot, plans.with_minimums[i])
+  without_minimums = verdict_for(plans.without_minimums[i], survey.reasons[i])
+  gives_way = pick is none and without_minimums is :pack(_, _)
+  verdict = if gives_way { Verdict.skip(:gives_way) } else { verdict_for(pick, survey.reasons[i]) }
   sampled = sample.count_in(verdict.band() else size.permitted)
   SizeAdvice {
     size,
     verdict,
-    without_minimums: verdict_for(pick_without_minimums, reason),
+    without_minimums,
     whole_trays: if pick is some(chosen) { whole_trays(size, chosen.estimate, lot) } else { 0 },
-    possible_trays: most_trays(size, offers, lot),
+    possible_trays: survey.possible_trays(i),
     sampled,
     sampled_trays: Int(i128(sampled) * lot / (i128(sample.weights.size) * size.count)),
-    is_uncertain: sampled < policy.min_sampled,
+    is_uncertain: sampled < survey.policy.min_sampled,
   }
-}
-
-fn most_trays(size: TraySize, offers: [Candidate], lot: LotFruit) -> WholeTrays {
-  claim every each in offers { rules.whole_trays(size, each.estimate, lot) <= result }
-  claim result == 0 or any each in offers { rules.whole_trays(size, each.estimate, lot) == result }
-
-  offers.map(each => whole_trays(size, each.estimate, lot)).max() else 0
 }
 
 fn verdict_for(pick: Pick, reason: Reason) -> Verdict {

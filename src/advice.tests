@@ -1,4 +1,5 @@
 import ./contracts
+import ./crop { Risk }
 import ./packhouse { Job, contracts_file, sizes_file }
 import ./sizes { Contract }
 

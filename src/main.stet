@@ -2,9 +2,10 @@
 import cli
 import io
 import system
-import ./advice { Policy, RiskLimit }
+import ./advice
 import ./contracts
 import ./crop { ScaleError }
+import ./policy { Policy, RiskLimit }
 import ./pricing { LotFruit }
 import ./report
 import ./sample

@@ -1,6 +1,6 @@
 // Tries the order as it comes from the sizes file and the contracts file together.
-import ./advice { Policy }
 import ./packhouse { Job, line_names }
+import ./policy { Policy }
 import ./sample { Sample }
 import ./sizes { Contract, ExtraPrice, Price, TraySize }
 import ./weights { Band }

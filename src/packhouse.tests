@@ -1,9 +1,10 @@
 // Made-up jobs for the tests: all that a packhouse gives the command.
 import random
-import ./advice { Advice, Policy, RiskLimit }
+import ./advice { Advice }
 import ./contracts
 import ./crop { ScaleError }
 import ./orchard { Orchard }
+import ./policy { Policy, RiskLimit }
 import ./sample { Sample }
 import ./sizes { Contract, ExtraPrice, Price, TraySize }
 import ./weights { Band, FruitGrams, Step }

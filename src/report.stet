@@ -1,10 +1,11 @@
 // Words the advice for the packhouse. The advice works out every figure, and this shows them.
 import unicode
-import ./advice { Advice, Reason, SizeAdvice }
+import ./advice { Advice, SizeAdvice }
 import ./crop { whole_crop }
 import ./grader { Setting }
 import ./names { Name }
 import ./pricing { Yield }
+import ./survey { Reason }
 
 pub fn write(advice: Advice) -> Text {
   // If there are packs of fewer than 10 fruit, the report ends by naming just those, in order.

@@ -1,9 +1,10 @@
 // The packhouse acts on the printed text, so these tests run main and read its report back.
 import server/scenarios { CommandResult }
-import ./advice { Advice, Policy }
+import ./advice { Advice }
 import ./command { Files }
 import ./crop { Crop }
 import ./packhouse { Job }
+import ./policy { Policy }
 import ./sample { Sample }
 import ./sizes { Contract, TraySize }
 import ./weights { Band }

@@ -1,9 +1,10 @@
-// What the packhouse's rules mean, for the claims in advice.stet. None of this is ever run.
-import ./advice { Policy, Reason, RiskLimit }
-import ./crop { Answers, Estimate, Risk }
+// What the packhouse's rules mean, for the claims on the advice. None of this is ever run.
+import ./crop { Answers, Crop, Estimate, Risk }
 import ./grader
+import ./policy { Policy, RiskLimit }
 import ./pricing { LotFruit }
 import ./sizes { TraySize }
+import ./survey { Reason }
 import ./weights { Band, Step }
 
 // The band is in the size's permitted range, and the grader can be set to it.
@@ -23,6 +24,19 @@ pub spec fn is_within(estimate: Estimate, max_risk: RiskLimit) -> Bool {
   estimate.smoothed_risk <= max_risk
     and if estimate.as_weighed_risk is some(risk) { risk <= max_risk }
     and if estimate.runt_risk is some(risk) { risk <= max_risk }
+}
+
+pub spec fn is_allowed(size: TraySize, band: Band, estimate: Estimate, policy: Policy) -> Bool {
+  is_within(estimate, policy.max_risk) and is_settable(size, band, policy.step)
+}
+
+pub spec fn was_estimated(size: TraySize, band: Band, estimate: Estimate) -> Bool {
+  any Crop.estimate(_, asked, count, promised_grams) returned some(answer) {
+    asked == band
+      and count == size.count
+      and promised_grams == size.promised_grams
+      and answer == estimate
+  }
 }
 
 pub spec fn is_safe(size: TraySize, band: Band, policy: Policy, answers: Answers) -> Bool {

@@ -1,69 +1,6 @@
 // Carries the search's proof, which is about candidates, over to bands and what they give.
 part of advice
 
-// Each candidate has its own band's estimate, and is scored by what that fills and earns.
-spec fn are_true_offers(
-  offers: [Candidate],
-  size: TraySize,
-  lot: LotFruit,
-  answers: Answers,
-) -> Bool {
-  every each in offers {
-    rules.estimate_for(size, each.band, answers) == each.estimate
-      and size.owed() - each.filled
-        == rules.shortfall(size, rules.whole_trays(size, each.estimate, lot))
-      and each.value.value() == rules.earnings(size, each.estimate, lot)
-  }
-}
-
-// `survey` tries `band` before the one from `from` to `below`.
-spec fn comes_before(band: Band, from: Int, below: Int) -> Bool {
-  band.from < from or (band.from == from and band.below < below)
-}
-
-spec fn is_least_before(
-  from: Int,
-  below: Int,
-  least: Risk?,
-  size: TraySize,
-  step: Step,
-  answers: Answers,
-) -> Bool {
-  (every band: Band {
-    if comes_before(band, from, below) and rules.is_settable(size, band, step) {
-      if rules.estimate_for(size, band, answers) is some(estimate) {
-        least is some(risk) and risk <= estimate.light_risk()
-      }
-    }
-  }) and if least is some(risk) { rules.has_band_with(risk, size, step, answers) }
-}
-
-spec fn offers_bands_before(
-  from: Int,
-  below: Int,
-  offers: [Candidate],
-  size: TraySize,
-  policy: Policy,
-  lot: LotFruit,
-  answers: Answers,
-) -> Bool {
-  are_true_offers(offers, size, lot, answers) and every band: Band {
-    if comes_before(band, from, below) and rules.is_safe(size, band, policy, answers) {
-      any each in offers { each.band == band }
-    }
-  }
-}
-
-spec fn offers_every_safe_band(
-  offers: [Candidate],
-  size: TraySize,
-  policy: Policy,
-  lot: LotFruit,
-  answers: Answers,
-) -> Bool {
-  offers_bands_before(size.permitted.below, 0, offers, size, policy, lot, answers)
-}
-
 spec fn as_picks(bands: [Band?], candidates: [List<Candidate>]) -> [Pick] {
   range_list(0, bands.size).map(i => {
     if candidates.get(i) is some(offers) and bands.get(i) is some(band) {
@@ -161,42 +98,18 @@ spec fn are_bands_of(bands: [Band?], picks: [Pick]) -> Bool {
   bands.size == picks.size and every i in 0..picks.size { picks[i]?.band == bands[i] }
 }
 
-// Each size's candidates are its safe bands, and no others.
-spec fn are_surveys(
-  candidates: [List<Candidate>],
-  sizes: [TraySize],
-  policy: Policy,
-  lot: LotFruit,
-  answers: Answers,
-) -> Bool {
-  candidates.size == sizes.size and every i in 0..sizes.size {
-    offers_every_safe_band(candidates[i], sizes[i], policy, lot, answers)
-      and every each in candidates[i] { is_allowed(sizes[i], each.band, each.estimate, policy) }
-  }
-}
-
 // The best plan for an aim keeps the rules, and does as well as any boundaries that keep them.
-proof fn none_do_better(
-  sizes: [TraySize],
-  bands: [Band?],
-  picks: [Pick],
-  candidates: [List<Candidate>],
-  aim: search.Aim,
-  policy: Policy,
-  lot: LotFruit,
-) {
-  require are_bands_of(bands, picks) and search.is_best(picks, candidates, aim)
+proof fn none_do_better(bands: [Band?], picks: [Pick], aim: search.Aim, survey: Survey) {
+  require are_bands_of(bands, picks) and search.is_best(picks, survey.candidates, aim)
 
   claim every answers: Answers {
-    if are_surveys(candidates, sizes, policy, lot, answers) {
-      keeps_rules(sizes, bands, policy, answers)
-    }
+    if survey.is_complete(answers) { keeps_rules(survey.sizes, bands, survey.policy, answers) }
   }
 
   claim every answers: Answers {
     every rival: List<Band?> {
-      if are_surveys(candidates, sizes, policy, lot, answers)
-          and keeps_rules(sizes, rival, policy, answers) {
+      (sizes, lot) = (survey.sizes, survey.lot)
+      if survey.is_complete(answers) and keeps_rules(sizes, rival, survey.policy, answers) {
         match aim {
           :with_minimums => is_no_better(sizes, rival, bands, lot, answers)
           :without_minimums =>
@@ -205,8 +118,8 @@ proof fn none_do_better(
       }
     }
   } by {
-    rival_is_a_plan(sizes, rival, candidates, policy, lot, answers)
-    score_is_true(sizes, bands, picks, candidates, lot, answers)
+    rival_is_a_plan(survey.sizes, rival, survey.candidates, survey.policy, survey.lot, answers)
+    score_is_true(survey.sizes, bands, picks, survey.candidates, survey.lot, answers)
   }
 }
 
