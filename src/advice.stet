@@ -205,22 +205,8 @@ pub fn advise(
   plans = search.best_plans(survey.candidates)
   advised = List.filled_by(sizes.size, i => size_advice(i, survey, plans, sample))
   advice = Advice { policy, lot, sizes: advised }
-  spec bands = advice.bands()
-  spec bands_without_minimums = advice.bands_without_minimums()
-  prove are_bands_of(bands, plans.with_minimums)
-    and are_bands_of(bands_without_minimums, plans.without_minimums)
 
-  prove every answers: Answers {
-    if python_gives(answers) {
-      advice.shortfall() == total_shortfall(sizes, bands, lot, answers)
-    }
-  } by {
-    shortfalls_add_up(advice, sizes, answers)
-  }
-
-  proof none_do_better(bands, plans.with_minimums, :with_minimums, survey)
-  proof none_do_better(bands_without_minimums, plans.without_minimums, :without_minimums, survey)
-
+  proof plans_carry_over(advice, survey, plans)
   advice
 }
 

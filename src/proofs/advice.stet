@@ -1,6 +1,55 @@
 // Carries the search's proof, which is about candidates, over to bands and what they give.
 part of advice
 
+// The advice has the plans' bands, so it's as good as they are, and its shortfall is theirs.
+proof fn plans_carry_over(advice: Advice, survey: Survey, plans: Plans) {
+  require search.is_best(plans.with_minimums, survey.candidates, :with_minimums)
+  require search.is_best(plans.without_minimums, survey.candidates, :without_minimums)
+  require are_bands_of(advice.bands(), plans.with_minimums)
+  require are_bands_of(advice.bands_without_minimums(), plans.without_minimums)
+
+  claim is_best_for(:with_minimums, advice.bands(), survey)
+  claim is_best_for(:without_minimums, advice.bands_without_minimums(), survey)
+  claim every answers: Answers {
+    if has_true_trays(advice, survey.sizes, answers) {
+      advice.shortfall() == total_shortfall(survey.sizes, advice.bands(), advice.lot, answers)
+    }
+  } by {
+    shortfalls_add_up(advice, survey.sizes, answers)
+  }
+
+  none_do_better(advice.bands(), plans.with_minimums, :with_minimums, survey)
+  none_do_better(advice.bands_without_minimums(), plans.without_minimums, :without_minimums, survey)
+}
+
+// The bands keep the rules, and do as well for the aim as any boundaries that keep them.
+spec fn is_best_for(aim: search.Aim, bands: [Band?], survey: Survey) -> Bool {
+  every answers: Answers {
+    if survey.is_complete(answers) {
+      keeps_rules(survey.sizes, bands, survey.policy, answers) and every rival: List<Band?> {
+        if keeps_rules(survey.sizes, rival, survey.policy, answers) {
+          does_no_better(aim, rival, bands, survey, answers)
+        }
+      }
+    }
+  }
+}
+
+spec fn does_no_better(
+  aim: search.Aim,
+  rival: [Band?],
+  bands: [Band?],
+  survey: Survey,
+  answers: Answers,
+) -> Bool {
+  (sizes, lot) = (survey.sizes, survey.lot)
+  match aim {
+    :with_minimums => is_no_better(sizes, rival, bands, lot, answers)
+    :without_minimums =>
+      total_earnings(sizes, rival, lot, answers) <= total_earnings(sizes, bands, lot, answers)
+  }
+}
+
 spec fn as_picks(bands: [Band?], candidates: [List<Candidate>]) -> [Pick] {
   range_list(0, bands.size).map(i => {
     if candidates.get(i) is some(offers) and bands.get(i) is some(band) {
@@ -98,23 +147,15 @@ spec fn are_bands_of(bands: [Band?], picks: [Pick]) -> Bool {
   bands.size == picks.size and every i in 0..picks.size { picks[i]?.band == bands[i] }
 }
 
-// The best plan for an aim keeps the rules, and does as well as any boundaries that keep them.
 proof fn none_do_better(bands: [Band?], picks: [Pick], aim: search.Aim, survey: Survey) {
   require are_bands_of(bands, picks) and search.is_best(picks, survey.candidates, aim)
 
-  claim every answers: Answers {
-    if survey.is_complete(answers) { keeps_rules(survey.sizes, bands, survey.policy, answers) }
-  }
+  claim is_best_for(aim, bands, survey)
 
-  claim every answers: Answers {
+  prove every answers: Answers {
     every rival: List<Band?> {
-      (sizes, lot) = (survey.sizes, survey.lot)
-      if survey.is_complete(answers) and keeps_rules(sizes, rival, survey.policy, answers) {
-        match aim {
-          :with_minimums => is_no_better(sizes, rival, bands, lot, answers)
-          :without_minimums =>
-            total_earnings(sizes, rival, lot, answers) <= total_earnings(sizes, bands, lot, answers)
-        }
+      if survey.is_complete(answers) and keeps_rules(survey.sizes, rival, survey.policy, answers) {
+        does_no_better(aim, rival, bands, survey, answers)
       }
     }
   } by {
@@ -123,13 +164,16 @@ proof fn none_do_better(bands: [Band?], picks: [Pick], aim: search.Aim, survey: 
   }
 }
 
-proof fn shortfalls_add_up(advice: Advice, sizes: [TraySize], answers: Answers) {
-  require advice.sizes.size == sizes.size
-  require every i in 0..sizes.size {
+spec fn has_true_trays(advice: Advice, sizes: [TraySize], answers: Answers) -> Bool {
+  advice.sizes.size == sizes.size and every i in 0..sizes.size {
     advice.sizes[i].size == sizes[i]
       and advice.sizes[i].whole_trays
         == rules.band_trays(sizes[i], advice.sizes[i].verdict.band(), advice.lot, answers)
   }
+}
+
+proof fn shortfalls_add_up(advice: Advice, sizes: [TraySize], answers: Answers) {
+  require has_true_trays(advice, sizes, answers)
 
   claim advice.shortfall() == total_shortfall(sizes, advice.bands(), advice.lot, answers)
 }
