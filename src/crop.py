@@ -98,7 +98,7 @@ def percent_rounded_up(chance: float) -> Decimal:
     return Decimal(math.ceil(chance * 10_000)).scaleb(-2)
 
 
-def light_risk(excess: NormalDist, skewness: float) -> Decimal:
+def bell_curve_risk(excess: NormalDist, skewness: float) -> Decimal:
     """Returns the percent of trays whose excess over their promise is negative, rounded up."""
     margin = excess.mean / excess.stdev
 
@@ -204,7 +204,7 @@ class Draws:
         lighter = bisect_left(self.weights, weight)
         return self.totals_below(high)[lighter] - self.totals_below(low)[lighter]
 
-    def quantiles(self, low: int, high: int, *parts: float) -> list[float]:
+    def weights_at(self, low: int, high: int, *parts: float) -> list[float]:
         """Returns the weights that those parts of a band's fruit are under."""
         lows, highs = self.totals_below(low), self.totals_below(high)
         share, places = highs[-1] - lows[-1], range(1, len(self.weights))
@@ -233,7 +233,7 @@ class Draws:
         if is_narrow and self.share_under(low, high, self.crop_runt_limit) <= too_few:
             return None
 
-        median, spread = median_and_spread(self.quantiles(low, high, 0.25, 0.5, 0.75))
+        median, spread = median_and_spread(self.weights_at(low, high, 0.25, 0.5, 0.75))
         limit = runt_limit(median, spread)
 
         # The crop's ordinary fruit don't become runts by being misread into a heavier band.
@@ -260,7 +260,7 @@ class Draws:
         excess = count * mean - promised_grams
 
         # Hardly any tray is further than this from the average, even with a few odd fruit.
-        lightest, heaviest = self.quantiles(low, high, 1e-7 / count, 1 - 1e-7 / count)
+        lightest, heaviest = self.weights_at(low, high, 1e-7 / count, 1 - 1e-7 / count)
         reach = 6 * math.sqrt(count * variance) + 3 * max(mean - lightest, heaviest - mean)
         if abs(excess) > reach:
             return float(excess < 0)
@@ -305,7 +305,7 @@ class Crop:
         self.smoothed, self.weighed, self.draws = smoothed, weighed, draws
 
         # Rounding at the boundaries makes the shares of neighbouring bands add up exactly.
-        self.shares_below = [round(share * WHOLE_CROP / SCALE) for share in smoothed.shares]
+        self.billionths_below = [round(share * WHOLE_CROP / SCALE) for share in smoothed.shares]
 
     @staticmethod
     def fit(weights: list[float], scale_error: float) -> Crop:
@@ -326,9 +326,9 @@ class Crop:
         # A light tray counts as giving away nothing. It doesn't make up for a heavy one.
         surplus = excess.mean * (1 - excess.cdf(0)) + excess.variance * excess.pdf(0)
         return Estimate(
-            share=self.shares_below[band.below] - self.shares_below[band.from_],
-            smoothed_risk=light_risk(*smoothed),
-            as_weighed_risk=light_risk(*weighed) if weighed else None,
+            share=self.billionths_below[band.below] - self.billionths_below[band.from_],
+            smoothed_risk=bell_curve_risk(*smoothed),
+            as_weighed_risk=bell_curve_risk(*weighed) if weighed else None,
             runt_risk=self.draws.runt_risk(band, count, promised_grams),
             surplus_mg=round(surplus * 1000),
         )
