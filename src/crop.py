@@ -30,14 +30,16 @@ MAX_GRAMS = 1000  # max_grams in weights.stet
 WHOLE_CROP = 1_000_000_000  # whole_crop in crop.stet
 SCALE = 10**30  # What 1 becomes in the running totals of Moments.
 LEAST_SHARE = SCALE // 1_000_000  # A band with less than this has no fruit.
+LEAST_INTAKE = LEAST_SHARE / SCALE
 LEAST_BANDWIDTH = 0.5  # Weights that were recorded in whole grams mustn't look like spikes.
 AS_WEIGHED_STDEV = 0.5
 REACH = 9  # A float can't tell what lies beyond this many standard deviations from nothing.
 STANDARD = NormalDist()
+HUNDREDTH = Decimal("0.01")
 LEAST_RELIABLE_COUNT = 10  # least_reliable_count in report.stet
 HEAVIEST_RUNT = 0.9  # This is a share of the median weight.
+RUNT_SPREADS = 5.5  # A runt is this far below the median, which is 3.7 deviations on a bell curve.
 LEAST_RUNTS = 0.0001  # A band with fewer than this to a tray has none.
-MOST_TERMS = 1024  # This bounds the work on a band. It resolves about 1/500 of a series' span.
 
 
 def tally(weights: list[float]) -> list[tuple[float, float]]:
@@ -95,7 +97,7 @@ def about_zero(mean: float, offsets: Iterable[float]) -> tuple[float, ...]:
 
 
 def percent_rounded_up(chance: float) -> Decimal:
-    return Decimal(math.ceil(chance * 10_000)).scaleb(-2)
+    return math.ceil(chance * 10_000) * HUNDREDTH
 
 
 def bell_curve_risk(excess: NormalDist, skewness: float) -> Decimal:
@@ -148,28 +150,8 @@ class Moments:
         return excess, skewness / math.sqrt(count)
 
 
-def runt_limit(median: float, spread: float) -> float:
-    """Returns the weight that a runt is under. On a bell curve, 5.5 spreads are 3.7 deviations."""
-    return min(median - 5.5 * spread, HEAVIEST_RUNT * median)
-
-
-def median_and_spread(quartiles: Iterable[float]) -> tuple[float, float]:
-    """The spread is to the nearer quartile, so that neither runts nor heavy fruit can widen it."""
-    lower, median, upper = quartiles
-    return median, min(median - lower, upper - median)
-
-
-def power_of_two_from(least: float) -> int:
-    return 2 ** math.ceil(math.log2(least))
-
-
-def frequencies(span: int, terms: int) -> list[float]:
-    """Returns those of a square wave that changes sign every `span` grams."""
-    return [math.pi * (2 * term + 1) / span for term in range(terms)]
-
-
-class Draws:
-    """Trays that are drawn at random from the sampled fruit that a band takes."""
+class GradedSample:
+    """The sampled fruit, and how the scale would read them."""
 
     def __init__(self, weights: list[float], scale_error: float):
         # Grouping by grams bounds the work that follows. Each group keeps its mean weight.
@@ -179,15 +161,10 @@ class Draws:
         self.error = NormalDist(0, scale_error)
         self.lowest_reading = math.floor(self.weights[0] - REACH * scale_error)
         self.above_readings = math.floor(self.weights[-1] + REACH * scale_error) + 1
-        self.crop_runt_limit = runt_limit(*median_and_spread(quantiles(weights)))
 
-        # Many bands share each of these answers.
+        # Many bands share each boundary.
         self.shares_below = cache(self.shares_below)
         self.totals_below = cache(self.totals_below)
-        self.risk_between = lru_cache(MAX_GRAMS)(self.risk_between)
-        self.waves = cache(self.waves)
-        self.waves_below = cache(self.waves_below)
-        self.square_wave = cache(self.square_wave)
 
     def shares_below(self, grams: int) -> list[float]:
         """Returns the share of the fruit that has each weight, and reads below `grams`."""
@@ -199,105 +176,178 @@ class Draws:
     def totals_below(self, grams: int) -> array:
         return array("d", accumulate(self.shares_below(grams), initial=0))
 
-    def share_under(self, low: int, high: int, weight: float) -> float:
-        """Returns the share of the fruit that a band takes, and that's lighter than `weight`."""
-        lighter = bisect_left(self.weights, weight)
-        return self.totals_below(high)[lighter] - self.totals_below(low)[lighter]
 
-    def weights_at(self, low: int, high: int, *parts: float) -> list[float]:
-        """Returns the weights that those parts of a band's fruit are under."""
-        lows, highs = self.totals_below(low), self.totals_below(high)
-        share, places = highs[-1] - lows[-1], range(1, len(self.weights))
-        return [
-            self.weights[bisect(places, part * share, key=lambda i: highs[i] - lows[i])]
-            for part in parts
-        ]
+class Intake:
+    """The sampled fruit that read from `low` to under `high`."""
+
+    def __init__(self, sample: GradedSample, low: int, high: int):
+        self.weights, self.low, self.high = sample.weights, low, high
+        self.lows, self.highs = sample.totals_below(low), sample.totals_below(high)
+        self.share = self.highs[-1] - self.lows[-1]
+
+    def share_under(self, weight: float) -> float:
+        """Returns the share of the sample that's taken, and that's lighter than `weight`."""
+        lighter = bisect_left(self.weights, weight)
+        return self.highs[lighter] - self.lows[lighter]
+
+    def weight_at(self, part: float) -> float:
+        """Returns the weight that this part of the intake is under."""
+        lows, highs, places = self.lows, self.highs, range(1, len(self.weights))
+        return self.weights[bisect(places, part * self.share, key=lambda i: highs[i] - lows[i])]
+
+
+def median_and_spread(quartiles: Iterable[float]) -> tuple[float, float]:
+    """The spread is to the nearer quartile, so that neither runts nor heavy fruit can widen it."""
+    lower, median, upper = quartiles
+    return median, min(median - lower, upper - median)
+
+
+class Runts:
+    """Decides what a runt is. README.md gives this rule in words."""
+
+    def __init__(self, weights: list[float]):
+        self.crop_limit = self.limit(*median_and_spread(quantiles(weights)))
+
+    def limit(self, median: float, spread: float) -> float:
+        """Returns the weight that a runt is under."""
+        return min(median - RUNT_SPREADS * spread, HEAVIEST_RUNT * median)
+
+    def are_in(self, intake: Intake, count: int, median: float, spread: float) -> bool:
+        limit = self.limit(median, spread)
+
+        # The crop's ordinary fruit don't become runts by being misread into a heavier band.
+        if limit <= intake.low:
+            limit = min(limit, self.crop_limit)
+        return intake.share_under(limit) > intake.share * LEAST_RUNTS / count
+
+    def are_ruled_out(self, intake: Intake, count: int) -> bool:
+        """Spares most bands a search for their quartiles, and never changes an answer.
+
+        A heavier median or a smaller spread can only make more runts. So any weight that's above
+        the median may stand in for it, and this guess is the one that suits a narrow band.
+        """
+        guess = intake.low / HEAVIEST_RUNT
+        is_above_median = intake.share_under(guess) > intake.share / 2
+        return is_above_median and not self.are_in(intake, count, guess, spread=0)
+
+
+def power_of_two_from(least: float) -> int:
+    return 2 ** math.ceil(math.log2(least))
+
+
+def frequencies(span: int, terms: int) -> list[float]:
+    """Returns those of a square wave that changes sign every `span` grams."""
+    return [math.pi * (2 * term + 1) / span for term in range(terms)]
+
+
+class TraySeries:
+    """Averages the sign of a tray's excess as a Fourier series, which is Davies's method.
+
+    A wave's average over trays is its average over single fruit, to the power of the count. The
+    constants are margins, which runts.tests holds to an exact sum of every tray.
+    """
+
+    PLACES = 6  # A chance is rounded to these, which drops the series' noise.
+
+    # The series spans the trays that aren't too rare to show in those places.
+    RARE_TRAYS = 1e-7  # Weights that fewer trays than this would get, at either end, are ignored.
+    DEVIATIONS = 6  # A bell curve has one tray in a billion beyond this, on each side.
+    ODD_FRUIT = 3  # Beyond that, there's room for this many of the lightest or heaviest fruit.
+
+    # The shortest wave is then at most two thirds of the spread of the trays with no odd fruit.
+    TERMS_TO_A_SPREAD = 1.5
+    MOST_TERMS = 1024  # This bounds the work on a band. It resolves about 1/500 of a series' span.
+
+    # A series that stopped short would ripple, so its terms fade out.
+    FADE_DEPTH = 16  # They end at e^-16, or about 1e-7, of their height.
+    FADE_POWER = 8  # The first half of them lose at most 6%.
+
+    def __init__(self, sample: GradedSample):
+        self.sample = sample
+
+        # Spans and terms are powers of two, so that many bands share each of these.
+        self.waves = cache(self.waves)
+        self.waves_below = cache(self.waves_below)
+        self.square_wave = cache(self.square_wave)
+
+    def light_chance(self, intake: Intake, count: int, promised_grams: int, spread: float) -> float:
+        weights, shares_below = self.sample.weights, self.sample.shares_below
+        shares = list(map(sub, shares_below(intake.high), shares_below(intake.low)))
+        share, moments = sum(shares), list(map(mul, shares, weights))
+        mean = sum(moments) / share
+        variance = sum(map(mul, moments, weights)) / share - mean**2 + AS_WEIGHED_STDEV**2
+        excess = count * mean - promised_grams
+
+        # Hardly any tray is further than `reach` from the average.
+        rare = self.RARE_TRAYS / count
+        oddest = max(mean - intake.weight_at(rare), intake.weight_at(1 - rare) - mean)
+        reach = self.DEVIATIONS * math.sqrt(count * variance) + self.ODD_FRUIT * oddest
+        if abs(excess) > reach:
+            return float(excess < 0)
+
+        span = power_of_two_from(abs(excess) + reach)
+        tray_spread = math.sqrt(count) * max(spread, AS_WEIGHED_STDEV)
+        terms = min(power_of_two_from(self.TERMS_TO_A_SPREAD * span / tray_spread), self.MOST_TERMS)
+        sign = sum(
+            factor * ((below_high - below_low) / share) ** count
+            for factor, below_low, below_high in zip(
+                self.square_wave(count, promised_grams, span, terms),
+                self.waves_below(intake.low, span, terms),
+                self.waves_below(intake.high, span, terms),
+            )
+        )
+
+        # The series is an approximation, whose noise mustn't be rounded up, or leave 0 to 100%.
+        return min(max(round((1 - sign.imag) / 2, self.PLACES), 0), 1)
+
+    def waves(self, frequency: float) -> list[complex]:
+        return [cmath.rect(1, frequency * weight) for weight in self.sample.weights]
+
+    def waves_below(self, grams: int, span: int, terms: int) -> list[complex]:
+        """Integrates each of the series' waves, for the readings below `grams`."""
+        shares = self.sample.shares_below(grams)
+        return [sum(map(mul, shares, self.waves(each))) for each in frequencies(span, terms)]
+
+    def square_wave(self, count: int, promised_grams: int, span: int, terms: int) -> list[complex]:
+        """Returns the factors of a series that's -1 for a light tray, and 1 for any other."""
+        factors = []
+        for term, frequency in enumerate(frequencies(span, terms)):
+            blur = count * (AS_WEIGHED_STDEV * frequency) ** 2 / 2  # Each fruit is as weighed.
+            fade = self.FADE_DEPTH * (term / terms) ** self.FADE_POWER
+            height = 4 / (frequency * span) * math.exp(-blur - fade)
+            factors.append(cmath.rect(height, -frequency * promised_grams))
+        return factors
+
+
+class Draws:
+    """Trays that are drawn at random from the sampled fruit that a band takes."""
+
+    def __init__(self, weights: list[float], scale_error: float):
+        self.sample = GradedSample(weights, scale_error)
+        self.runts = Runts(weights)
+        self.series = TraySeries(self.sample)
+        self.risk_between = lru_cache(MAX_GRAMS)(self.risk_between)
 
     def runt_risk(self, band: Band, count: int, promised_grams: int) -> Decimal | None:
         """Returns the percent of trays that are light, rounded up, if the band has runts."""
         if count < LEAST_RELIABLE_COUNT:
             return None
 
-        # Bands that differ only where no fruit could read have one answer.
-        low, high = max(band.from_, self.lowest_reading), min(band.below, self.above_readings)
+        # Bands that differ only where no fruit could read have one answer, which is cached.
+        low = max(band.from_, self.sample.lowest_reading)
+        high = min(band.below, self.sample.above_readings)
         return self.risk_between(low, high, count, promised_grams)
 
     def risk_between(self, low: int, high: int, count: int, promised_grams: int) -> Decimal | None:
-        share = self.share_under(low, high, math.inf)
-        if share < LEAST_SHARE / SCALE:
+        intake = Intake(self.sample, low, high)
+        if intake.share < LEAST_INTAKE or self.runts.are_ruled_out(intake, count):
             return None
 
-        # Most bands fail the tests below, which this finds without a search for their quartiles.
-        too_few = share * LEAST_RUNTS / count
-        is_narrow = self.share_under(low, high, low / HEAVIEST_RUNT) > share / 2
-        if is_narrow and self.share_under(low, high, self.crop_runt_limit) <= too_few:
+        median, spread = median_and_spread(map(intake.weight_at, (0.25, 0.5, 0.75)))
+        if not self.runts.are_in(intake, count, median, spread):
             return None
 
-        median, spread = median_and_spread(self.weights_at(low, high, 0.25, 0.5, 0.75))
-        limit = runt_limit(median, spread)
-
-        # The crop's ordinary fruit don't become runts by being misread into a heavier band.
-        if limit <= low:
-            limit = min(limit, self.crop_runt_limit)
-        if self.share_under(low, high, limit) <= too_few:
-            return None
-
-        # The series is an approximation, whose noise mustn't be rounded up, or leave 0 to 100%.
-        chance = round(self.light_chance(low, high, count, promised_grams, spread), 6)
-        return percent_rounded_up(min(max(chance, 0), 1))
-
-    def light_chance(
-        self, low: int, high: int, count: int, promised_grams: int, spread: float
-    ) -> float:
-        """Averages the sign of a tray's excess as a Fourier series, which is Davies's method.
-
-        A wave's average over trays is its average over single fruit, to the power of the count.
-        """
-        shares = list(map(sub, self.shares_below(high), self.shares_below(low)))
-        share, moments = sum(shares), list(map(mul, shares, self.weights))
-        mean = sum(moments) / share
-        variance = sum(map(mul, moments, self.weights)) / share - mean**2 + AS_WEIGHED_STDEV**2
-        excess = count * mean - promised_grams
-
-        # Hardly any tray is further than this from the average, even with a few odd fruit.
-        lightest, heaviest = self.weights_at(low, high, 1e-7 / count, 1 - 1e-7 / count)
-        reach = 6 * math.sqrt(count * variance) + 3 * max(mean - lightest, heaviest - mean)
-        if abs(excess) > reach:
-            return float(excess < 0)
-
-        # The series has to span every tray, and be far finer than the spread of those with no odd
-        # fruit. Powers of two let bands share their waves.
-        span = power_of_two_from(abs(excess) + reach)
-        tray_spread = math.sqrt(count) * max(spread, AS_WEIGHED_STDEV)
-        terms = min(power_of_two_from(1.5 * span / tray_spread), MOST_TERMS)
-        sign = sum(
-            factor * ((below_high - below_low) / share) ** count
-            for factor, below_low, below_high in zip(
-                self.square_wave(count, promised_grams, span, terms),
-                self.waves_below(low, span, terms),
-                self.waves_below(high, span, terms),
-            )
-        )
-        return (1 - sign.imag) / 2
-
-    def waves(self, frequency: float) -> list[complex]:
-        return [cmath.rect(1, frequency * weight) for weight in self.weights]
-
-    def waves_below(self, grams: int, span: int, terms: int) -> list[complex]:
-        """Integrates each of the series' waves, for the readings below `grams`."""
-        shares = self.shares_below(grams)
-        return [sum(map(mul, shares, self.waves(each))) for each in frequencies(span, terms)]
-
-    @staticmethod
-    def square_wave(count: int, promised_grams: int, span: int, terms: int) -> list[complex]:
-        """Returns the factors of a series that's -1 for a light tray, and 1 for any other."""
-        factors = []
-        for term, frequency in enumerate(frequencies(span, terms)):
-            blur = count * (AS_WEIGHED_STDEV * frequency) ** 2 / 2  # Each fruit is as weighed.
-            fade = 16 * (term / terms) ** 8  # A series that stopped short would ripple.
-            height = 4 / (frequency * span) * math.exp(-blur - fade)
-            factors.append(cmath.rect(height, -frequency * promised_grams))
-        return factors
+        return percent_rounded_up(self.series.light_chance(intake, count, promised_grams, spread))
 
 
 class Crop:
