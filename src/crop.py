@@ -254,13 +254,13 @@ class TraySeries:
     DEVIATIONS = 6  # A bell curve has one tray in a billion beyond this, on each side.
     ODD_FRUIT = 3  # Beyond that, there's room for this many of the lightest or heaviest fruit.
 
-    # The shortest wave is then at most two thirds of the spread of the trays with no odd fruit.
+    # This makes the shortest wave about two thirds of the spread of ordinary trays, or less.
     TERMS_TO_A_SPREAD = 1.5
     MOST_TERMS = 1024  # This bounds the work on a band. It resolves about 1/500 of a series' span.
 
     # A series that stopped short would ripple, so its terms fade out.
     FADE_DEPTH = 16  # They end at e^-16, or about 1e-7, of their height.
-    FADE_POWER = 8  # The first half of them lose at most 6%.
+    FADE_POWER = 8  # Halfway there, they have lost only 6%.
 
     def __init__(self, sample: GradedSample):
         self.sample = sample
