@@ -36,12 +36,12 @@
   limit is permitted. When plans are compared, a fruit's price is rounded down to a billionth of a cent,
   but what a filled maximum earns above the extra price is exact.
 - **Weighing.** The sample is taken to be weighed accurately, and the grader's error to have no bias.
-  The grader is taken to sort by unrounded readings, so 94.6 g is under 95 g.
 - **Names.** In either file, each run of spaces, line breaks or control characters in a name counts as
   one space, or as none at either end. Other invisible characters are dropped, an accent is the same
   however it's typed, and a comma is kept. Names that are then blank or the same are refused.
-- **Files.** Each row of the sample is one fruit. A heading may have a line break, and the last line
-  needs no line end. These are refused as typing mistakes: a fruit, boundary or scale error above
-  1,000 g, a boundary below 1 g, more than 10,000 fruit in a tray, and a price that's zero, above a
-  billion or finer than a cent.
-- **A wide step** may reject most of the fruit, with no warning and no change to the exit code.
+- **Files.** A heading may have a line break, and the last line needs no line end. These are refused as
+  typing mistakes: a fruit, boundary or scale error above 1,000 g, a boundary below 1 g, more than
+  10,000 fruit in a tray, and a price that's zero, above a billion or finer than a cent.
+- **The contracts file** needs at least one row. Trays are whole numbers from 0 to a billion, and a
+  minimum can't be above its maximum. An extra price needs a maximum, and is whole cents from 0 to the
+  size's price.

@@ -1,17 +1,18 @@
 # Kiwifruit Size Boundaries
 
-Sets a packing line's weight boundaries so that fixed-count trays rarely come up light, while giving
-away as little fruit as practical. Of all the boundaries that your grader can take, and that keep each
-size in its range and within the permitted risk, it picks those that earn the most at your tray prices.
-If you owe trays to buyers, filling those comes first.
+This command sets a packing line's weight boundaries, so that trays with a fixed count of fruit rarely
+come up light and give little away. You supply a sample of fruit weights, your sizes and your scale's
+error. It picks the boundaries that earn the most while each size stays in its range and within the
+risk that you permit. If you owe trays to buyers, filling those comes first.
 
 ## Running it
-Building needs Python 3.11 or later and a C compiler. Keep the folder main.foreign beside the program.
+You need Stet, Python 3.11 or later and a C compiler. Run these two commands in this folder. If you
+move the program, keep the folder main.foreign beside it.
 
     stet build
     tmp/main --sample example/sample.csv --sizes example/sizes.csv --scale-error 1.5
 
-For that made-up crop, it prints:
+For that made-up crop, it prints this report:
 
 ```text
 GRADER SETTINGS
@@ -45,13 +46,25 @@ Light is the estimated share of light trays. The limit is 1.00%.
 An uncertain size has fewer than 30 sampled fruit. Weigh more before relying on it.
 ```
 
-Surplus is the weight above the promise, for the whole lot and for the average tray.
+Surplus is the weight above the promise, for the whole lot and for the average tray. If any size has
+fewer than 10 fruit to a pack, the report ends by telling you to check-weigh it, since its risk is rough.
 
-If any size has fewer than 10 fruit to a pack, recommended or not, the report ends by naming those
-sizes in their order on the line. That changes no boundary, mark or exit code.
+The exit code is 1 if no size can be recommended, 2 for bad input, and 3 if the report can't be written.
+Otherwise it's 4 if any tray is short of the contracts. No warning changes a boundary, mark or exit code.
 
-    The risk is only rough for packs of fewer than 10 fruit, so check-weigh these: nine, pair, jumbo.
+## Before you set a grader
+- **Each row of the sample is one fruit.** A tally isn't understood, and its column of counts is ignored.
+- **The grader is taken to sort by unrounded readings,** so 94.6 g is under 95 g. One that rounds to
+  whole grams first makes far more trays light. In a trial with the example's sizes and scale, and 5,000
+  fruit of 110 ± 18 g, size 36 showed 0.90% light and would have packed 8.2%. To allow for that, add
+  half a gram for each fruit to the promised weight.
+- **A stray `"` in a name or a heading can hide the rows up to the next one,** so check that the report
+  has all your sizes and contracts, and that Sampled looks right.
+- **No storage loss is allowed for,** so add any to the promised weight.
+- **The figures are estimates, with no margin for the luck of the sample.** If light trays are costly,
+  set a lower limit, and if you mustn't fall short, raise the minimum. The known misses are listed below.
 
+## Options and files
 | Option | Meaning |
 |-|-|
 | `--sample FILE` | CSV with the column `weight_g`: two or more fruit, picked at random before grading |
@@ -63,56 +76,40 @@ sizes in their order on the line. That changes no boundary, mark or exit code.
 | `--contracts FILE` | CSV with a row for any of the sizes, in any order (see below) |
 | `--step GRAMS` | Every boundary is a multiple of this whole number, from 1 to 100 (1) |
 
-An option that's given twice is refused, even with the same value.
-
-The files may have other columns, which aren't used. But a row with a line break inside an unused cell is
-refused, since ditto marks (`"`) make one and hide the rows between them. Quoted commas are fine.
+The first three options are needed, and any option that's given twice is refused.
 
 A size has a name (`size`), the fruit in a tray (`count`), the tray's minimum weight (`promised_g`),
 its permitted scale readings (at least `from_g`, and less than `below_g`) and the tray's `price`.
 Let neighbouring ranges overlap, since that's the room in which a boundary can move.
 
-Each size gets one band, and the bands keep the order of the weight that the sizes promise for each
-fruit. So to have a catch-all pack take the fruit above another size, raise its `from_g`.
+Each size gets one band of readings, and the bands keep the order of the weight that the sizes promise
+for each fruit. So to have a catch-all pack take the fruit above another size, raise its `from_g`.
 
-The exit code is 1 if no size can be recommended, 2 for bad input, and 3 if the report can't be written.
-Otherwise it's 4 if any tray is short of the contracts.
+The files may have other columns, which aren't used. A row with a line break in an unused cell is
+refused, since ditto marks make one. [NOTES.md](NOTES.md) has the finer rules on order, names and limits.
 
-## A grader that's set in steps
-With `--step 5`, every boundary is a multiple of 5 g, including those next to rejects. The figures, marks
-and exit code are for those boundaries. Possible, "at best" and the minimums' cost count only settings
-that this grader can take. Your files need no editing, and the sizes keep their order.
+### A grader that's set in steps
+With `--step 5`, every boundary is a multiple of 5 g, and all the figures count only settings that this
+grader can take. The sizes keep their order. You get the best boundaries on the step, which aren't
+always the nearest. In the example, 72 g becomes 75, since size 42 isn't permitted 70, and 137 g becomes 140.
 
-**You get the best boundaries on the step, which aren't always the nearest.** The nearest may be too
-risky, lie outside a size's range or earn less. In the example, 72 g becomes 75, since size 42 isn't
-permitted 70, and 137 g becomes 140.
+A size is left out unless its range holds two multiples of the step with fruit between them. So a wide
+step may reject most of the crop, which brings no warning and changes no exit code.
 
-A size's range has to hold two multiples of the step, with fruit between them. If it doesn't, though
-the range has fruit, the size is left out because "the grader's steps leave it no band with fruit".
-
-## Packing to contracts
-example/contracts.csv says that you owe 300 trays of size 27, and that size 36 fetches only 4.00 after
-its first 500 trays:
+### Packing to contracts
+The file example/contracts.csv says that you owe 300 trays of size 27, and that size 36 fetches only
+4.00 after its first 500 trays:
 
     size,min_trays,max_trays,extra_price
     27,300,,
     36,,500,4
 
-You owe `min_trays` (0 if blank) from the lot that `--fruit` gives. Up to `max_trays` (unlimited if
-blank) fetch the size's price, and the rest fetch `extra_price` (0 if blank). The file needs all four
-columns and at least one row, and may give a size only once. Trays are whole numbers from 0 to a
-billion, and a minimum can't be above its maximum. An extra price needs a maximum, and is whole cents
-from 0 to the size's price.
+This command packs the example to those contracts:
 
-The boundaries then leave the fewest trays short, whatever that costs, and among those earn the most.
-No contract changes the risk limit or a range. Fruit that could only make worthless trays may go to
-rejects.
+    tmp/main --sample example/sample.csv --sizes example/sizes.csv --scale-error 1.5 --contracts example/contracts.csv
 
-To sell one size to two buyers, give each a row in both files. Among sizes with the same count, promise
-and range, the larger minimum goes first, and so gets the lighter fruit (NOTES.md has the ties).
-Contracts change nothing else about the sizes' order.
-
-With `--contracts example/contracts.csv`, the example's boundaries move, and its report gains this:
+The boundaries move, and the report gains the section below. The command then prints
+`kiwisize: trays short of the contracts: 14` on standard error, and exits with 4.
 
 ```text
 CONTRACTS
@@ -122,51 +119,91 @@ Size  Min  Max  Whole trays  Short  Extra  Possible
 The minimums cost 21.45 in value.
 ```
 
-After the report, it prints `kiwisize: trays short of the contracts: 14` on standard error, and exits with 4.
+You owe `min_trays` (0 if blank) from the lot that `--fruit` gives. Up to `max_trays` (unlimited if
+blank) fetch the size's price, and the rest fetch `extra_price` (0 if blank). The file needs all four
+columns, and may give a size only once.
+
+The boundaries leave the fewest trays short, whatever that costs, and among those earn the most. Fruit
+that could only make worthless trays may go to rejects.
 - Whole trays are the expected trays rounded down. Short and Extra count those below the minimum and
   above the maximum. Value still counts fractions of a tray, at the two prices.
-- Possible is the most whole trays that any safe, permitted band on the step could give that size alone.
+- Possible is the most whole trays that any safe, permitted band could give that size alone.
 - The cost is how much more Value you'd get with every minimum at 0, and the sizes in the same order.
-  A size that would be packed then, but isn't now, is listed as one that "gives way to the contracts".
+  A size that would be packed then, but isn't now, "gives way to the contracts".
+- If a size shows none short, but its sampled fruit wouldn't fill its minimum, a line after the cost
+  says that it "may fall short". The trays that those fruit suggest are Sampled times `--fruit`, divided
+  by the whole sample's fruit and by the size's count, and rounded down. The lines are in the sizes' order.
 
-**The trays are expected, not guaranteed.** They're estimated from the sample, with no margin, so a
-real lot may fall short of a minimum that the report shows as met. To leave a margin, raise the minimum.
+To sell one size to two buyers, give each a row in both files. The larger minimum gets the lighter fruit.
 
-If a size shows none short, but its sampled fruit wouldn't fill its minimum, a line after the cost says so:
+## What's proved
+The proofs cover what the program decides from your options and files, once it has read them. They take
+Python's estimates as given, so they say nothing of the true risk or the true tray counts.
+- Boundaries are increasing whole grams and multiples of the step. Every reading goes to exactly one
+  size or to rejects, and each size gets its recommended band and nothing else.
+- No recommended size is over the risk limit by any estimate, or outside its permitted range, whatever
+  the contracts say. Its estimates are for its own band, count and promise, from your sample and scale
+  error, and its risk is the highest of them.
+- A size is uncertain exactly when too few sampled fruit lie in its band, or in its whole permitted
+  range if it's left out.
+- The sizes that "may fall short", and the trays that their fruit suggest, are as described above.
+- Contracts never add or lose a size, or change what the sizes file says. With or without them, sizes
+  that differ in count, promise or range are in an order that only those three decide.
+- A run that succeeds leaves no expected tray short, and prints its report and nothing else.
+- If any sizes have fewer than 10 fruit to a pack, the report ends by naming just those, in order.
 
-    Size 36 may fall short: its sampled fruit suggest 158 of the 200 trays owed.
+The next proofs also suppose that Python always gives one question the same answer. They count only
+bands that are on the step, and that are expected to take at least one fruit in a million.
+- No other safe, permitted boundaries, with the sizes in the same order, leave fewer trays short. None
+  that leave as few short are expected to earn more, with each fruit's price rounded down to a billionth
+  of a cent.
+- Whole trays, Possible and the total shortfall are as described above.
+- The minimums' cost is measured against the safe, permitted boundaries that earn the most in the same
+  order. A size "gives way" exactly when it's left out, but those would pack it.
+- A size that's said to have no fruit, no band with fruit on the step, or no safe band really has none,
+  and "at best" is the least risk of its bands. The step is blamed only if the range has fruit. Any
+  other size that's left out does have a safe band.
 
-That's its Sampled figure times `--fruit`, divided by the whole sample's fruit and by its count, and
-rounded down. These lines are in the sizes' order, and change no boundary, mark or exit code.
+## What's only tested
+- **Getting those decisions into the report is only tested.** So is working out Fruit, Trays, Value, the
+  surplus, Extra and the minimums' cost. The tests read every boundary, name, mark, figure, reason and
+  warning back from the reports of random jobs, with and without contracts and a step.
+- Python's estimates are compared with textbook values, slow models and simulated trays of 1 to 42 fruit
+  from five crops. Which bands have runts is tried on examples. The tests also check that one question
+  gets one answer, and they pin the last two tables below.
+- Ties go to the least giveaway on random jobs, and then to the higher boundaries in a few examples.
+- The sizes' order is the one in NOTES.md, and no name moves a boundary, on random sizes that often tie.
+- Reading the files and options, matching contracts to sizes and telling names apart are tested. So are
+  the exit codes, and what a run prints when it doesn't succeed, as when trays are short.
 
-## How far to trust the estimates
-src/crop.py uses `statistics.NormalDist` to estimate each band's risk twice, or three times if it has runts.
-1. **Smoothed.** Each sampled fruit is spread over the weights near it, and moved a little toward the
-   mean. Shares, trays, value, surplus and whether a band has fruit come from this alone.
-2. **As weighed.** Each fruit stays at its own weight, to a tenth of a gram, with a standard deviation
-   of 0.5 g. This finds the light trays that smoothing hides, as it does in a blended crop.
-3. **With its runts,** for packs of 10 or more. This works out how many trays drawn from the sample
-   would be light, with whatever runts and heavy fruit each gets, and supposes no bell curve. It errs a
-   little high, since about half of the trays that just meet their promise count as light.
+No proof rules out a crash, or good input being refused. Each input and each of Python's answers is
+checked at run time to be in its range. To run the proofs and tests, use `stet prove` and
+`stet test --scripts`.
 
-**A band's risk is the highest of these.** That's what is held to the limit, shown under Light and
-given as "at best". Where the second expects less than one fruit in a million in the band, it doesn't
-count. Otherwise it counts, even with no sampled weight in the band, and whatever
-`--min-sampled` is.
+## How the estimates are made
+The file src/crop.py uses `statistics.NormalDist` to estimate a band's risk in up to three ways. The
+highest is held to the limit, shown under Light and given as "at best".
+1. **The sample is smoothed.** Each fruit is spread over the weights near it, and moved a little toward
+   the mean. Shares, trays, value, surplus and whether a band has fruit come from this alone.
+2. **The sample is taken as weighed.** Each fruit stays at its own weight, to a tenth of a gram, with a
+   standard deviation of 0.5 g. This finds the light trays that smoothing hides, as in a blended crop.
+   It counts whenever it expects one fruit in a million in the band, even if none was sampled there.
+3. **Trays are drawn from the sample,** if the band has runts and the pack has 10 fruit or more. This
+   counts whatever runts and heavy fruit each tray gets, and supposes no bell curve. It errs a little
+   high, since about half of the trays that just meet their promise count as light.
 
-All three add the scale's error, and assume that a size's fruit are well mixed before they reach the
-trays. The first two treat a tray's weight as normal, with an allowance for a lean to the light side.
-No storage loss is allowed for, so add any to the promised weight.
+All three add the scale's error, and assume that a size's fruit are well mixed before they're packed.
+The first two treat a tray's weight as normal, with an allowance for a lean to the light side.
 
 **A runt** is a sampled fruit that's below its band's median by more than a tenth, and by more than 5.5
 times the distance to the nearer quartile, which is 3.7 deviations on a bell curve. One that the scale
 may misread into the band counts by that chance, down to one runt in 10,000 trays. But if the band
 starts above every such weight, the fruit has to be a runt of the whole sample too.
 
-### The misses that remain
-**The risk has no margin for the luck of the sample.** If light trays are costly, set a lower limit.
-These are the true risks of the sizes that weren't marked uncertain, in 100 trials for each row, with
-the example's sizes and scale and a limit of 1%. The worst uncertain size was almost always light.
+## Where the estimates miss
+**An unlucky sample can take a size over the limit.** These are the true risks of the sizes that weren't
+marked uncertain, in 100 trials for each row, with the example's sizes and scale and a limit of 1%. The
+worst uncertain size was almost always light.
 
 | Crop, as mean ± deviation | Sampled | Average | Worst | Sizes over the limit |
 |-|-:|-:|-:|-:|
@@ -214,61 +251,3 @@ Only a size with a minimum is warned of, so for the others, compare Fruit with S
 | 300 | 60% | 17% |
 | 1,000 | 39% | 11% |
 | 3,000 | 26% | 8% |
-
-## What's proved
-The proofs are about what the program decides, from your options and your files as it has read them.
-They take Python's estimates as given, so they say nothing of the true risk or the true tray counts.
-- Boundaries are increasing whole grams, and every reading goes to exactly one size or to rejects.
-  Each size gets its recommended band, and nothing else.
-- Every boundary is a multiple of the step, including those next to rejects.
-- No recommended size is over the limit by any estimate, or has a band outside its permitted range,
-  whatever the contracts say.
-- A recommended size's estimates are for its own band, count and promised weight, from your sample and
-  scale error. Its risk is the highest of them.
-- A size is uncertain exactly when too few sampled fruit lie in its band, or in its permitted range
-  if it's left out.
-- A size is picked for the "may fall short" warning exactly when its minimum is shown as filled, but its
-  sampled fruit wouldn't fill it. The trays that they suggest are as "Packing to contracts" says.
-- Contracts never add or lose a size, or change anything that the sizes file says. With or without
-  them, sizes that differ in count, promise or range are in an order that only those three decide.
-- A run that succeeds leaves no expected tray short, and prints its report and nothing else. What the
-  other runs print, including those with trays short, is only tested.
-- The report ends with the warning about small packs if any size has fewer than 10 fruit to a pack.
-  The warning is for just those sizes, in order.
-
-The next rules also suppose that Python always gives one question the same answer. They count only
-bands that are on the step, and that are expected to take at least one fruit in a million.
-- No other safe, permitted boundaries, with the sizes in the same order, leave fewer trays short in
-  total. None that leave as few short are expected to earn more. For this, earnings are rounded down
-  by less than a billionth of a cent for each fruit.
-- Whole trays, Possible and the total shortfall are as "Packing to contracts" describes them.
-- The minimums' cost is measured against the safe, permitted boundaries that earn the most, with the
-  sizes in the same order. A size "gives way" exactly when it's left out, but those would pack it.
-- If a size is left out for having no fruit or no safe band, that's so, and "at best" is the least
-  risk of all its bands. The steps are blamed just when its whole range has fruit and none of its
-  bands does. Any other size that's left out does have a safe band.
-
-**Getting those decisions into the report is only tested.** That includes passing the chosen bands on
-to GRADER SETTINGS, printing each boundary, name, mark and "may fall short" line, and working out Fruit,
-Trays, Value, the surplus, Extra and the minimums' cost. Nor do the proofs rule out a crash, or good input
-being refused.
-
-## What's only tested
-- Python's estimates, against textbook values and against packed trays of 1 to 42 fruit, in bands
-  all through five crops, and with outliers in small samples. The last two tables' rows are among
-  the tests. So is its giving one question the same answer.
-- The estimate as weighed, and when it counts, against a slow model.
-- The estimate with runts, against an exact sum of every tray, on drawn crops with runts and heavy
-  fruit. Which packs and bands get it is tried on examples.
-- That ties go to the least giveaway, against a plain model on drawn jobs, and then to the higher
-  boundaries, on a few examples.
-- The report's text. On drawn jobs, every boundary, name, mark, figure, reason and warning is read back
-  from it, with and without contracts and a step. The minimums' cost is checked against fresh advice
-  with each at 0.
-- That the sizes' order is the one in NOTES.md, and that a name never moves a boundary, on drawn sizes
-  and contracts that often tie.
-- Reading the files and the options, giving each contract to the right size, telling names apart, and
-  the exit codes.
-
-## What's checked at run time
-Each input and each of Python's answers is checked to be in its range.
