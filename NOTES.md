@@ -30,8 +30,8 @@
 - **Leaving a size out.** A band that's expected to take less than one fruit in a million has no fruit,
   and is never recommended. A size is left out if its range has no fruit, if the step leaves it no band
   with fruit, if no band is safe, or if it adds no earnings in its place in the order, as when all its
-  trays are worthless and none is owed. Only the last reason brings on the note that lists the order,
-  and a size that "gives way to the contracts" is given that reason instead.
+  trays are worthless and none is owed. Only that last reason brings on the note that lists the order.
+  A size that only the minimums keep out "gives way to the contracts" instead, which brings on no note.
 - **Rounding.** A risk is rounded up to 0.01% before it's compared or shown, and one that equals the
   limit is permitted. When plans are compared, a fruit's price is rounded down to a billionth of a cent,
   but what a filled maximum earns above the extra price is exact.
