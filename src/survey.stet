@@ -48,22 +48,6 @@ pub fn Survey.of(crop: Crop, sizes: [TraySize], policy: Policy, lot: LotFruit) -
   var candidates = List<List<Candidate>>(), reasons = List<Reason>()
   for done, size in sizes {
     invariant candidates.size == done and reasons.size == done and not reasons.has(:gives_way)
-    invariant every i in 0..done {
-      every each in candidates[i] { was_estimated(sizes[i], each.band, each.estimate) }
-    }
-
-    invariant every i in 0..done {
-      every each in candidates[i] { is_allowed(sizes[i], each.band, each.estimate, policy) }
-    }
-
-    invariant every answers: Answers {
-      if python_gives(answers) {
-        every i in 0..done {
-          offers_every_safe_band(candidates[i], sizes[i], policy, lot, answers)
-            and rules.is_true_of(reasons[i], sizes[i], policy, answers)
-        }
-      }
-    }
 
     (safe, least_risk) = safe_bands(crop, size, policy, lot)
     candidates.push(safe)

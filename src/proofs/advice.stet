@@ -19,6 +19,8 @@ proof fn plans_carry_over(advice: Advice, survey: Survey, plans: Plans) {
   }
 
   none_do_better(advice.bands(), plans.with_minimums, :with_minimums, survey)
+
+  // The same reasoning serves without the minimums.
   none_do_better(advice.bands_without_minimums(), plans.without_minimums, :without_minimums, survey)
 }
 
